@@ -47,3 +47,71 @@ test "a saved ledger with a one-sided rivalry isn't read" {
   expect json.decode_saved<Ledger>(saved) == firm(["ann"])
   expect json.try_decode<Ledger>(saved.replace(`"acme":["globex"]`, `"acme":[]`)) is none
 }
+
+fn on_day(days: Int) -> Moment { Moment.epoch() + day * days }
+
+test "holding a packet bars its company's rivals, however long it's held" {
+  var ledger = firm(["ann", "bob", "cat"])
+  ledger.claim_packet("ann", "acme-1", on_day(0))
+  expect ledger.claim_packet("ann", "globex-1", on_day(each(0, 90, 5000))) fails Refusal.barred(
+    "ann",
+    "globex",
+    "acme-1",
+    none,
+  )
+  ledger.claim_packet("ann", "initech-1", on_day(0))
+}
+
+test "the bar lasts for exactly one period after a packet is returned or finished" {
+  var ledger = firm(["ann", "bob", "cat"])
+  ledger.claim_packet("ann", "acme-1", on_day(0))
+  ledger.close_claim("ann", "acme-1", each(Outcome.all), on_day(10))
+  expect ledger.claim_packet("ann", "globex-1", on_day(100) - 1us) fails Refusal.barred(
+    "ann",
+    "globex",
+    "acme-1",
+    on_day(100),
+  )
+  ledger.claim_packet("ann", "globex-1", on_day(100))
+  expect ledger.history.map(entry => entry.packet) == ["acme-1", "globex-1"]
+}
+
+test "a clock that's set back doesn't start the period before the claim" {
+  var ledger = firm(["ann", "bob", "cat"])
+  ledger.claim_packet("ann", "acme-1", on_day(500))
+  ledger.close_claim("ann", "acme-1", :returned, on_day(0))
+  expect ledger.claim_packet("ann", "globex-1", on_day(each(0, 100, 589))) fails Refusal.barred(
+    "ann",
+    "globex",
+    "acme-1",
+    on_day(590),
+  )
+}
+
+test "a packet has one holder, and waits again only if it's returned" {
+  var ledger = firm(["ann", "bob", "cat"])
+  now = on_day(0)
+  ledger.claim_packet("ann", "acme-1", now)
+  expect ledger.claim_packet("bob", "acme-1", now) fails Refusal.not_waiting("acme-1")
+  expect ledger.close_claim("bob", "acme-1", :returned, now) fails Refusal.not_holder(
+    "bob",
+    "acme-1",
+  )
+  ledger.close_claim("ann", "acme-1", :returned, now)
+  expect ledger.check_may_read("ann", "acme-1", now) fails Refusal.not_holder("ann", "acme-1")
+  ledger.claim_packet("bob", "acme-1", now)
+  ledger.close_claim("bob", "acme-1", :finished, now)
+  expect ledger.claim_packet("ann", "acme-1", now) fails Refusal.not_waiting("acme-1")
+}
+
+test "a new rivalry stops someone tied to both from reading or finishing, but not from returning" {
+  var ledger = firm(["ann", "bob", "cat"])
+  now = on_day(0)
+  ledger.claim_packet("ann", "acme-1", now)
+  ledger.claim_packet("ann", "initech-1", now)
+  ledger.declare_rivals("acme", "initech")
+  barred = Refusal.barred("ann", "acme", "initech-1", none)
+  expect ledger.check_may_read("ann", "acme-1", now) fails barred
+  expect ledger.close_claim("ann", "acme-1", :finished, now) fails barred
+  ledger.close_claim("ann", "acme-1", :returned, now)
+}

@@ -7,7 +7,12 @@ pub type Refusal =
   | unknown_analyst(Text)
   | analyst_exists(Text)
   | account_taken(uid: Int, analyst: Text)
+  | unknown_packet(Text)
   | packet_exists(Text)
+  | not_waiting(Text)
+  | not_holder(analyst: Text, packet: Text)
+  // `until` is none while she still holds the packet that she has seen.
+  | barred(analyst: Text, company: Text, seen: Text, until: Moment?)
 
 pub fn Refusal.message(self) -> Text {
   match self {
@@ -18,5 +23,12 @@ pub fn Refusal.message(self) -> Text {
     :analyst_exists(analyst) => "{analyst} is already enrolled"
     :account_taken(uid, analyst) => "user ID {uid} belongs to {analyst}"
     :packet_exists(packet) => "there is already a packet named {packet}"
+    :unknown_packet(packet) => "there is no packet named {packet}"
+    :not_waiting(packet) => "{packet} isn't waiting for a reviewer"
+    :not_holder(analyst, packet) => "{analyst} doesn't hold {packet}"
+    :barred(analyst, company, seen, none) =>
+      "{analyst} is barred from {company} while holding {seen}"
+    :barred(analyst, company, seen, some(until)) =>
+      "{analyst} is barred from {company} until {until}, having seen {seen}"
   }
 }
