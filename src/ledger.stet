@@ -8,10 +8,10 @@ pub type Period = time.Seconds where it > 0s, "has to be longer than 0s"
 pub type UserId = Int where 0 <= it < 0xffff_ffff
 
 // `uid` is her Linux account. Without one, only the officer can act for her.
-pub data Analyst { uid: UserId? }
+pub data Analyst { uid: UserId?, is_retired: Bool }
 
 // A packet that's held has the position of its claim in the history.
-pub type Stage = waiting | held(Size) | finished
+pub type Stage = waiting | held(Size) | finished | withdrawn
 pub data Packet { company: Name, stage: Stage }
 
 // One analyst's exposure to one company. `closed` is when she returned or finished the packet.
@@ -76,6 +76,37 @@ spec fn is_apart(ledger: Ledger, earlier: Claim, later: Claim) -> Bool {
     or (earlier.closed is some(closed) and later.opened - closed >= ledger.period)
 }
 
+spec fn is_eligible(ledger: Ledger, name: Str, company: Str, now: Moment) -> Bool {
+  ledger.analysts.get(name) is some(analyst)
+    and not analyst.is_retired
+    and every entry in ledger.history {
+      entry.analyst != name
+        or not (ledger.rivals.get(company) is some(others) and others.has(entry.company))
+        or (entry.closed is some(closed) and now - closed >= ledger.period)
+    }
+}
+
+spec fn has_reviewer(ledger: Ledger, company: Str, now: Moment) -> Bool {
+  any name, _ in ledger.analysts { is_eligible(ledger, name, company, now) }
+}
+
+spec fn is_only_one_eligible(ledger: Ledger, name: Str, company: Str, now: Moment) -> Bool {
+  is_eligible(ledger, name, company, now) and every other, _ in ledger.analysts {
+    other == name or not is_eligible(ledger, other, company, now)
+  }
+}
+
+spec fn has_waiting(ledger: Ledger, company: Str) -> Bool {
+  any _, packet in ledger.packets { packet.stage is :waiting and packet.company == company }
+}
+
+// She's the last eligible reviewer of a waiting packet that belongs to one of the company's rivals.
+spec fn is_needed_by_rival(ledger: Ledger, name: Str, company: Str, now: Moment) -> Bool {
+  ledger.rivals.get(company) is some(others) and any rival in others {
+    has_waiting(ledger, rival) and is_only_one_eligible(ledger, name, rival, now)
+  }
+}
+
 pub Ledger is Json { is_saved = true }
 
 pub fn Ledger.new(period: Period) -> Ledger {
@@ -97,6 +128,53 @@ pub fn Ledger.bar(self, analyst: Str, company: Str, now: Moment) -> read Claim? 
   @history.last_where(entry => {
     entry.analyst == analyst and @is_binding(entry, now) and @are_rivals(company, entry.company)
   })
+}
+
+// Returns the analysts who are eligible for this company's packets.
+fn Ledger.reviewers(self, company: Str, now: Moment) -> Set<Name> {
+  claim every name: Name { result.has(name) == is_eligible(self, name, company, now) }
+
+  var eligible = Set<Name>()
+  for name, analyst in @analysts {
+    if not analyst.is_retired { _ = eligible.add(name) }
+  }
+
+  for entry in @history {
+    if @is_binding(entry, now) and @are_rivals(company, entry.company) {
+      _ = eligible.swap_remove(entry.analyst)
+    }
+  }
+
+  eligible
+}
+
+fn Ledger.is_last_reviewer(self, analyst: Name, company: Str, now: Moment) -> Bool {
+  claim result == is_only_one_eligible(self, analyst, company, now)
+
+  eligible = @reviewers(company, now)
+  eligible.has(analyst) and eligible.all(other => other == analyst)
+}
+
+fn Ledger.first_waiting(self, company: Str) -> Name? {
+  claim (result is not none) == has_waiting(self, company)
+
+  for name, packet in @packets {
+    if packet.stage is :waiting and packet.company == company { return name }
+  }
+
+  none
+}
+
+// Returns a waiting packet that would have nobody left if the analyst were tied to this company.
+fn Ledger.stranded_by(self, analyst: Name, company: Str, now: Moment) -> Name? {
+  claim (result is not none) == is_needed_by_rival(self, analyst, company, now)
+
+  for rival in try @rivals.get(company) {
+    waiting = @first_waiting(rival) else continue
+    if @is_last_reviewer(analyst, rival, now) { return waiting }
+  }
+
+  none
 }
 
 pub fn Ledger.analyst_with_uid(self, uid: Int) -> Name? {
@@ -127,19 +205,48 @@ pub fn Ledger.declare_rivals(edit self, first: Name, second: Name) {
 }
 
 // An account belongs to one analyst for good, so nobody can shed her history by taking a new name.
+// For the same reason, someone who has retired comes back under her old name and account.
 pub fn Ledger.enroll(edit self, name: Name, uid: UserId?) {
-  if @analysts.has(name) { fail Refusal.analyst_exists(name) }
+  if edit @analysts.get(name) is some(known) {
+    if not known.is_retired { fail Refusal.analyst_exists(name) }
+    if uid is not none and uid != known.uid { fail Refusal.other_account(name) }
+    known.is_retired = false
+    return
+  }
+
   if uid is some(id) and @analyst_with_uid(id) is some(owner) {
     fail Refusal.account_taken(id, owner)
   }
 
-  @analysts[name] = Analyst { uid }
+  @analysts[name] = Analyst { uid, is_retired: false }
+}
+
+// Someone who has left mustn't go on counting as a packet's last reviewer.
+pub fn Ledger.retire(edit self, name: Name) {
+  if @history.first_where(entry => entry.analyst == name and entry.closed is none) is some(open) {
+    fail Refusal.still_holding(name, open.packet)
+  }
+
+  edit analyst = @analysts.get(name) else fail Refusal.unknown_analyst(name)
+  analyst.is_retired = true
 }
 
 pub fn Ledger.add_packet(edit self, name: Name, company: Name) {
   if @packets.has(name) { fail Refusal.packet_exists(name) }
   if not @rivals.has(company) { fail Refusal.unknown_company(company) }
   @packets[name] = Packet { company, stage: :waiting }
+}
+
+// Takes a waiting packet out of the queue for good.
+pub fn Ledger.withdraw(edit self, name: Name) {
+  edit packet = @packets.get(name) else fail Refusal.unknown_packet(name)
+  if packet.stage is not :waiting { fail Refusal.not_waiting(name) }
+  packet.stage = :withdrawn
+}
+
+pub fn Ledger.check_active(self, name: Str) {
+  analyst = @analysts.get(name) else fail Refusal.unknown_analyst(name)
+  if analyst.is_retired { fail Refusal.retired(name) }
 }
 
 fn Ledger.check_not_barred(self, analyst: Str, company: Str, now: Moment) {
@@ -150,6 +257,19 @@ fn Ledger.check_not_barred(self, analyst: Str, company: Str, now: Moment) {
 
 // Gives a waiting packet to the analyst, and adds that to her history for good.
 pub fn Ledger.claim_packet(edit self, analyst: Name, name: Name, now: Moment) {
+  claim succeeds
+    == ((old @packets).get(name) is some(packet)
+      and packet.stage is :waiting
+      and is_eligible(old self, analyst, packet.company, now)
+      and not is_needed_by_rival(old self, analyst, packet.company, now))
+
+  // No waiting packet loses its last reviewer.
+  claim every _, packet in @packets {
+    if packet.stage is :waiting and has_reviewer(old self, packet.company, now) {
+      has_reviewer(self, packet.company, now)
+    }
+  }
+
   claim if fails { identical(self, old self) }
   claim if succeeds {
     (old @packets).get(name) is some(packet)
@@ -158,14 +278,42 @@ pub fn Ledger.claim_packet(edit self, analyst: Name, name: Name, now: Moment) {
           + [Claim { analyst, packet: name, company: packet.company, opened: now, closed: none }]
   }
 
-  if not @analysts.has(analyst) { fail Refusal.unknown_analyst(analyst) }
+  @check_active(analyst)
   packet = @packets.get(name) else fail Refusal.unknown_packet(name)
   if packet.stage is not :waiting { fail Refusal.not_waiting(name) }
   company = packet.company
   @check_not_barred(analyst, company, now)
+  if @stranded_by(analyst, company, now) is some(other) {
+    fail Refusal.last_reviewer(analyst, other)
+  }
 
   @packets[name] = Packet { company, stage: :held(@history.size) }
   @history.push(Claim { analyst, packet: name, company, opened: now, closed: none })
+  prove every _, other in @packets {
+    if other.stage is :waiting and has_reviewer(old self, other.company, now) {
+      has_reviewer(self, other.company, now)
+    }
+  } by {
+    prove has_waiting(old self, other.company) or other.stage is not :waiting
+    keeps_a_reviewer(old self, self, @history[@history.size - 1], other.company, now)
+  }
+}
+
+// A new claim costs only its own analyst her eligibility, and only for its company's rivals.
+proof fn keeps_a_reviewer(before: Ledger, after: Ledger, added: Claim, company: Name, now: Moment) {
+  require identical(after.analysts, before.analysts) and identical(after.rivals, before.rivals)
+  require after.period == before.period and after.history == before.history + [added]
+  require not is_needed_by_rival(before, added.analyst, added.company, now)
+  claim if has_waiting(before, company) and has_reviewer(before, company, now) {
+    has_reviewer(after, company, now)
+  }
+
+  prove every name, _ in before.analysts {
+    if is_eligible(before, name, company, now)
+        and (name != added.analyst or not before.are_rivals(added.company, company)) {
+      is_eligible(after, name, company, now)
+    }
+  }
 }
 
 // Returns the position in the history of the analyst's open claim on this packet.

@@ -115,3 +115,51 @@ test "a new rivalry stops someone tied to both from reading or finishing, but no
   expect ledger.close_claim("ann", "acme-1", :finished, now) fails barred
   ledger.close_claim("ann", "acme-1", :returned, now)
 }
+
+test "a waiting packet keeps its last eligible reviewer" {
+  var ledger = firm(["ann", "bob"])
+  now = on_day(0)
+  ledger.claim_packet("ann", "acme-1", now)
+  expect ledger.claim_packet("bob", "initech-1", now) fails Refusal.last_reviewer("bob", "globex-1")
+  ledger.claim_packet("ann", "initech-1", now)
+  ledger.claim_packet("bob", "globex-1", now)
+}
+
+test "one analyst can take neither of two rival packets, until one is withdrawn" {
+  var ledger = firm(["ann"])
+  now = on_day(0)
+  expect ledger.claim_packet("ann", "acme-1", now) fails Refusal.last_reviewer("ann", "globex-1")
+  expect ledger.claim_packet("ann", "globex-1", now) fails Refusal.last_reviewer("ann", "acme-1")
+  ledger.withdraw("globex-1")
+  ledger.claim_packet("ann", "acme-1", now)
+  expect ledger.withdraw("acme-1") fails Refusal.not_waiting("acme-1")
+}
+
+test "a packet that already has nobody doesn't hold up other claims" {
+  var ledger = firm(["ann"])
+  ledger.withdraw("globex-1")
+  ledger.claim_packet("ann", "acme-1", on_day(0))
+  ledger.add_packet("globex-2", "globex")
+  ledger.claim_packet("ann", "initech-1", on_day(0))
+}
+
+test "a retired analyst doesn't count as a reviewer, and comes back with her history" {
+  var ledger = firm(["ann", "bob"])
+  now = on_day(0)
+  ledger.claim_packet("ann", "globex-1", now)
+  expect ledger.retire("ann") fails Refusal.still_holding("ann", "globex-1")
+  ledger.close_claim("ann", "globex-1", :returned, now)
+  ledger.retire("ann")
+  expect ledger.claim_packet("ann", "globex-1", now) fails Refusal.retired("ann")
+  expect ledger.claim_packet("bob", "acme-1", now) fails Refusal.last_reviewer("bob", "globex-1")
+
+  expect ledger.enroll("ann", 1001) fails Refusal.other_account("ann")
+  ledger.enroll("ann", none)
+  expect ledger.claim_packet("ann", "acme-1", now) fails Refusal.barred(
+    "ann",
+    "acme",
+    "globex-1",
+    on_day(90),
+  )
+  ledger.claim_packet("bob", "acme-1", now)
+}

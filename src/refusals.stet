@@ -7,12 +7,16 @@ pub type Refusal =
   | unknown_analyst(Text)
   | analyst_exists(Text)
   | account_taken(uid: Int, analyst: Text)
+  | other_account(Text)
+  | retired(Text)
+  | still_holding(analyst: Text, packet: Text)
   | unknown_packet(Text)
   | packet_exists(Text)
   | not_waiting(Text)
   | not_holder(analyst: Text, packet: Text)
   // `until` is none while she still holds the packet that she has seen.
   | barred(analyst: Text, company: Text, seen: Text, until: Moment?)
+  | last_reviewer(analyst: Text, packet: Text)
 
 pub fn Refusal.message(self) -> Text {
   match self {
@@ -22,6 +26,9 @@ pub fn Refusal.message(self) -> Text {
     :unknown_analyst(analyst) => "there is no analyst named {analyst}"
     :analyst_exists(analyst) => "{analyst} is already enrolled"
     :account_taken(uid, analyst) => "user ID {uid} belongs to {analyst}"
+    :other_account(analyst) => "{analyst}'s account can't be changed"
+    :retired(analyst) => "{analyst} has retired"
+    :still_holding(analyst, packet) => "{analyst} still holds {packet}"
     :packet_exists(packet) => "there is already a packet named {packet}"
     :unknown_packet(packet) => "there is no packet named {packet}"
     :not_waiting(packet) => "{packet} isn't waiting for a reviewer"
@@ -30,5 +37,6 @@ pub fn Refusal.message(self) -> Text {
       "{analyst} is barred from {company} while holding {seen}"
     :barred(analyst, company, seen, some(until)) =>
       "{analyst} is barred from {company} until {until}, having seen {seen}"
+    :last_reviewer(analyst, packet) => "{analyst} is the last eligible reviewer for {packet}"
   }
 }
