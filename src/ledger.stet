@@ -32,6 +32,7 @@ pub type Ledger {
       other != company and @rivals.get(other) is some(back) and back.has(company)
     }
   }
+  claim every _, packet in @packets { @rivals.has(packet.company) }
   // A claim names its packet's company, and stays open only while it's the packet's one holder.
   claim every at, entry in @history {
     @packets.get(entry.packet) is some(packet)

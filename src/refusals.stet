@@ -17,6 +17,7 @@ pub type Refusal =
   // `until` is none while she still holds the packet that she has seen.
   | barred(analyst: Text, company: Text, seen: Text, until: Moment?)
   | last_reviewer(analyst: Text, packet: Text)
+  | nothing_to_claim(Text)
 
 pub fn Refusal.message(self) -> Text {
   match self {
@@ -38,5 +39,6 @@ pub fn Refusal.message(self) -> Text {
     :barred(analyst, company, seen, some(until)) =>
       "{analyst} is barred from {company} until {until}, having seen {seen}"
     :last_reviewer(analyst, packet) => "{analyst} is the last eligible reviewer for {packet}"
+    :nothing_to_claim(analyst) => "no packet that {analyst} may review is waiting"
   }
 }

@@ -1,0 +1,101 @@
+// Who could review what, and which packet an analyst should take next. This only advises: the
+// ledger checks every claim for itself.
+import ./ledger { Ledger }
+import ./names { Name }
+import ./refusals { Refusal }
+
+// The people around one company. `tied` have a binding claim on it, and `eligible` may take its
+// packets.
+data Pool { tied: Set<Name> = Set(), eligible: Set<Name> = Set(), has_waiting: Bool = false }
+
+// The ledger at one moment, indexed so that no question has to go through the history again.
+pub type Staffing { ledger: read Ledger, pools: Map<Name, Pool> }
+
+pub fn Staffing.new(ledger: Ledger, now: Moment) -> Staffing {
+  var pools = Map<Name, Pool>()
+  for company, _ in ledger.rivals { pools[company] = Pool {} }
+  for entry in ledger.history {
+    if ledger.is_binding(entry, now) { _ = pools[entry.company].tied.add(entry.analyst) }
+  }
+
+  for _, packet in ledger.packets {
+    if packet.stage is :waiting { pools[packet.company].has_waiting = true }
+  }
+
+  for company, rivals in ledger.rivals {
+    var barred = Set<Name>()
+    for rival in rivals { barred.add_all(pools[rival].tied) }
+    for name, analyst in ledger.analysts {
+      if not analyst.is_retired and not barred.has(name) { _ = pools[company].eligible.add(name) }
+    }
+  }
+
+  Staffing { ledger, pools }
+}
+
+pub fn Staffing.reviewer_count(self, company: Str) -> Int { @pools[company].eligible.size }
+
+pub fn Staffing.is_eligible(self, analyst: Str, company: Str) -> Bool {
+  @pools[company].eligible.has(analyst)
+}
+
+// The fewest reviewers left for any waiting packet that would lose the analyst if she took on this
+// company. It's none if no packet would lose her.
+fn Staffing.fewest_left(self, analyst: Str, company: Str) -> Int? {
+  var fewest: Int? = none
+  for rival in @ledger.rivals[company] {
+    pool = @pools[rival]
+    if pool.has_waiting and pool.eligible.has(analyst) {
+      left = pool.eligible.size - 1
+      fewest = min(fewest else left, left)
+    }
+  }
+
+  fewest
+}
+
+// Whether everyone who is eligible for this company is some rival packet's last reviewer.
+pub fn Staffing.is_stuck(self, company: Str) -> Bool {
+  eligible = @pools[company].eligible
+  not eligible.is_empty() and eligible.all(analyst => @fewest_left(analyst, company) == 0)
+}
+
+// What it would cost to give the analyst a company's packet. The fields are compared in order, and
+// less is better.
+data Cost {
+  strands_a_packet: Bool,
+  makes_a_new_tie: Bool,
+  someone_tied_could_do_it: Bool,
+  scarcity: Int,
+}
+
+Cost is Ordered
+
+fn Staffing.cost(self, analyst: Str, company: Str) -> Cost {
+  pool = @pools[company]
+  is_tied = pool.tied.has(analyst)
+  fewest = @fewest_left(analyst, company)
+  Cost {
+    strands_a_packet: fewest == 0,
+    makes_a_new_tie: not is_tied,
+    someone_tied_could_do_it: not is_tied and pool.tied.has_any(pool.eligible),
+    scarcity: -(fewest else Int.max_value()),
+  }
+}
+
+// Returns the cheapest waiting packet that the analyst is eligible for, and the oldest of equals.
+// If every one would strand another, it still returns one, so that the ledger's refusal says why.
+pub fn Staffing.best_packet(self, analyst: Name) -> Name {
+  @ledger.check_active(analyst)
+  var seen = Set<Name>(), candidates = List<(Name, Cost)>()
+  for name, packet in @ledger.packets {
+    if packet.stage is :waiting
+        and seen.add(packet.company)
+        and @is_eligible(analyst, packet.company) {
+      candidates.push((name, @cost(analyst, packet.company)))
+    }
+  }
+
+  (best, _) = candidates.min_by(((_, cost)) => cost) else fail Refusal.nothing_to_claim(analyst)
+  best
+}

@@ -1,0 +1,67 @@
+const now = Moment.epoch()
+
+// A packet's company is the part of its name before the dash.
+fn firm(analysts: [Name], packets: [Name], rivalries: [(Name, Name)]) -> Ledger {
+  var ledger = Ledger.new(24h)
+  for analyst in analysts { ledger.enroll(analyst, none) }
+  for packet in packets {
+    company: Name = packet.cut('-').0
+    if not ledger.rivals.has(company) { ledger.add_company(company) }
+    ledger.add_packet(packet, company)
+  }
+
+  for (first, second) in rivalries { ledger.declare_rivals(first, second) }
+  ledger
+}
+
+test "an analyst gets the company that she's tied to, until the tie ends" {
+  var ledger = firm(["ann", "bob"], ["globex-1", "acme-1", "acme-2"], [])
+  ledger.claim_packet("ann", "acme-1", now)
+  ledger.close_claim("ann", "acme-1", :finished, now)
+  expect Staffing(ledger, now + 23h).best_packet("ann") == "acme-2"
+  expect Staffing(ledger, now + 24h).best_packet("ann") == "globex-1"
+}
+
+test "an untouched analyst isn't spent on a company that already has someone" {
+  var ledger = firm(["ann", "bob"], ["acme-1", "acme-2", "globex-1"], [])
+  ledger.claim_packet("ann", "acme-1", now)
+  expect Staffing(ledger, now).best_packet("bob") == "globex-1"
+}
+
+test "a packet that costs no rival a reviewer comes before an older one that does" {
+  ledger = firm(["ann", "bob"], ["acme-1", "globex-1", "initech-1"], [("acme", "globex")])
+  expect Staffing(ledger, now).best_packet("ann") == "initech-1"
+}
+
+test "three analysts cover three rivals, in whatever order they ask" {
+  var ledger = firm(
+    ["ann", "bob", "cat"],
+    ["acme-1", "acme-2", "globex-1", "globex-2", "initech-1"],
+    [("acme", "globex"), ("acme", "initech"), ("globex", "initech")],
+  )
+
+  analysts = ledger.analysts.keys()
+  turns = [each(0..3), each(0..3), each(0..3), 0, 1, 2, 0, 1, 2]
+  for turn in turns {
+    packet = Staffing(ledger, now).best_packet(analysts[turn]) catch :nothing_to_claim(_) {
+      continue
+    }
+
+    ledger.claim_packet(analysts[turn], packet, now)
+  }
+
+  expect ledger.packets.all((_, packet) => packet.stage is :held(_))
+}
+
+test "rival packets that share one last reviewer are stuck" {
+  var ledger = firm(["ann"], ["acme-1", "globex-1"], [("acme", "globex")])
+  expect Staffing(ledger, now).is_stuck(each("acme", "globex"))
+  ledger.enroll("bob", none)
+  expect not Staffing(ledger, now).is_stuck("acme")
+}
+
+test "there's nothing to choose for a stranger, or from an empty queue" {
+  ledger = firm(["ann"], [], [])
+  expect Staffing(ledger, now).best_packet("ann") fails Refusal.nothing_to_claim("ann")
+  expect Staffing(ledger, now).best_packet("eve") fails Refusal.unknown_analyst("eve")
+}
