@@ -1,6 +1,6 @@
 // Who could review what, and which packet an analyst should take next. This only advises: the
 // ledger checks every claim for itself.
-import ./ledger { Ledger }
+import ./ledger { Claim, Ledger }
 import ./names { Name }
 import ./refusals { Refusal }
 
@@ -9,7 +9,7 @@ import ./refusals { Refusal }
 data Pool { tied: Set<Name> = Set(), eligible: Set<Name> = Set(), has_waiting: Bool = false }
 
 // The ledger at one moment, indexed so that no question has to go through the history again.
-pub type Staffing { ledger: read Ledger, pools: Map<Name, Pool> }
+pub type Staffing { ledger: read Ledger, now: Moment, pools: Map<Name, Pool> }
 
 pub fn Staffing.new(ledger: Ledger, now: Moment) -> Staffing {
   var pools = Map<Name, Pool>()
@@ -30,7 +30,7 @@ pub fn Staffing.new(ledger: Ledger, now: Moment) -> Staffing {
     }
   }
 
-  Staffing { ledger, pools }
+  Staffing { ledger, now, pools }
 }
 
 pub fn Staffing.reviewer_count(self, company: Str) -> Int { @pools[company].eligible.size }
@@ -55,9 +55,47 @@ fn Staffing.fewest_left(self, analyst: Str, company: Str) -> Int? {
 }
 
 // Whether everyone who is eligible for this company is some rival packet's last reviewer.
-pub fn Staffing.is_stuck(self, company: Str) -> Bool {
+fn Staffing.is_stuck(self, company: Str) -> Bool {
   eligible = @pools[company].eligible
   not eligible.is_empty() and eligible.all(analyst => @fewest_left(analyst, company) == 0)
+}
+
+// Why a packet can't get a reviewer.
+pub table Gap | explanation: Str {
+  nobody      | "nobody is eligible"
+  stuck       | "stuck: everyone eligible is a rival packet's last reviewer"
+}
+
+// Returns the unfinished packets that nobody can take on. That includes one whose holder has been
+// barred by a new rivalry, if nobody could replace her.
+pub fn Staffing.gaps(self) -> Map<Name, Gap> {
+  stuck = Set.of(@pools.keys().filter(company => @is_stuck(company)))
+  var gaps = Map<Name, Gap>()
+  for name, packet in @ledger.packets {
+    match packet.stage {
+      :waiting | :held(_) if @reviewer_count(packet.company) == 0 => gaps[name] = :nobody
+      :waiting => if stuck.has(packet.company) { gaps[name] = :stuck }
+      :held(_) | :finished | :withdrawn => {}
+    }
+  }
+
+  gaps
+}
+
+// A claim that bars its analyst from `rival`. It's a conflict if she's tied to that company too.
+pub data Affected { entry: Claim, rival: Name, is_conflict: Bool }
+
+// Returns the binding claims on either of two rivals, oldest first.
+pub fn Staffing.affected_claims(self, first: Name, second: Name) -> List<Affected> {
+  var affected = List<Affected>()
+  for entry in @ledger.history {
+    if (entry.company == first or entry.company == second) and @ledger.is_binding(entry, @now) {
+      rival = if entry.company == first { second } else { first }
+      affected.push(Affected { entry, rival, is_conflict: @pools[rival].tied.has(entry.analyst) })
+    }
+  }
+
+  affected
 }
 
 // What it would cost to give the analyst a company's packet. The fields are compared in order, and

@@ -1,0 +1,72 @@
+const start = Moment.epoch()
+
+// Ann has seen both companies, and Bob only Acme, before they turn out to be rivals.
+fn merger_talks() -> Ledger {
+  var ledger = Ledger.new(24h)
+  ledger.add_company("acme")
+  ledger.add_company("globex")
+  ledger.enroll("ann", 1001)
+  ledger.enroll("bob", none)
+  ledger.add_packet("acme-1", "acme")
+  ledger.add_packet("acme-2", "acme")
+  ledger.add_packet("globex-1", "globex")
+  ledger.add_packet("globex-2", "globex")
+  ledger.claim_packet("ann", "acme-1", start)
+  ledger.close_claim("ann", "acme-1", :finished, start + 1h)
+  ledger.claim_packet("ann", "globex-1", start + 2h)
+  ledger.claim_packet("bob", "acme-2", start + 2h)
+  ledger.declare_rivals("acme", "globex")
+  ledger
+}
+
+test "a new rivalry lists the affected claims and the work left without anyone" {
+  expect rivalry(merger_talks(), "acme", "globex", start + 3h) == """
+    acme and globex are rivals.
+    Affected claims:
+      ann  acme-1    bars rivals until 1970-01-02T01:00:00.000Z  CONFLICT: also tied to globex
+      ann  globex-1  held                                        CONFLICT: also tied to acme
+      bob  acme-2    held                                        barred from globex
+    Work left without anyone:
+      globex-1  nobody is eligible
+      globex-2  nobody is eligible
+
+    """
+}
+
+test "a claim whose bar has ended isn't affected, but stays in the history" {
+  expect rivalry(merger_talks(), "acme", "globex", start + 25h) == """
+    acme and globex are rivals.
+    Affected claims:
+      ann  globex-1  held  barred from acme
+      bob  acme-2    held  barred from globex
+    Work left without anyone: none
+
+    """
+  expect history(merger_talks(), "ann", start + 25h) == """
+    Claims by ann:
+      acme-1    acme    claimed 1970-01-01T00:00:00.000Z  bar ended 1970-01-02T01:00:00.000Z
+      globex-1  globex  claimed 1970-01-01T02:00:00.000Z  held
+
+    """
+}
+
+test "the status shows the whole desk" {
+  expect status(merger_talks(), start + 3h) == """
+    Barred period: 1 day
+    Companies:
+      acme    1 eligible  rivals: globex
+      globex  0 eligible  rivals: acme
+    Analysts:
+      ann  uid 1001
+      bob  no account
+    Packets:
+      acme-1    acme    finished
+      acme-2    acme    held by bob
+      globex-1  globex  held by ann, in CONFLICT
+      globex-2  globex  waiting
+    Work left without anyone:
+      globex-1  nobody is eligible
+      globex-2  nobody is eligible
+
+    """
+}
