@@ -4,7 +4,7 @@ import time
 import ./names { Name }
 import ./refusals { Refusal }
 
-pub type Period = time.Seconds where it > 0s, "has to be longer than 0s"
+pub type Period = time.Seconds where it > 0s
 pub type UserId = Int where 0 <= it < 0xffff_ffff
 
 // `uid` is her Linux account. Without one, only the officer can act for her.

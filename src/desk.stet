@@ -1,0 +1,83 @@
+// The desk on disk:
+//
+//     DESK/private/              only its owner may enter, and its flock orders all changes
+//     DESK/private/ledger.json   replaced whole, so a crash leaves the old one or the new
+import file_details
+import io
+import json
+import unix { Process }
+import ./ledger { Ledger, Period }
+
+// Why the desk can't be used. Each case holds a path.
+pub type Fault =
+  | no_desk(Text)
+  | desk_exists(Text)
+  | not_owner(Text)
+  | too_open(Text)
+  | damaged(Text, why: Text)
+
+pub fn Fault.message(self) -> Text {
+  match self {
+    :no_desk(path) => "there is no desk at {path}"
+    :desk_exists(path) => "there is already a desk at {path}"
+    :not_owner(path) => "only the owner of {path} can do that"
+    :too_open(path) => "other users have too much access to {path}"
+    :damaged(path, why) => "{path} is damaged: {why}"
+  }
+}
+
+pub fn create(desk: Path, period: Period) {
+  if not io.exists(desk) {
+    io.make_folders(desk)
+    file_details.chmod(desk, 0o711)
+  }
+
+  check_folder(desk, desk, forbidden: 0o022)
+  io.make_private_folders("{desk}/private")
+  check_private(desk)
+  _lock = io.lock("{desk}/private/")
+  if io.exists("{desk}/private/ledger.json") { fail Fault.desk_exists(desk.display()) }
+  io.save_new("{desk}/private/ledger.json", json.encode(Ledger.new(period)))
+}
+
+// Whoever could write the desk's folder could swap the private one for an older copy. Even root is
+// refused on another's desk, since its owner couldn't read the files that root would leave.
+fn check_private(desk: Path) {
+  check_folder(desk, desk, forbidden: 0o022)
+  check_folder(desk, "{desk}/private", forbidden: 0o077)
+}
+
+fn check_folder(desk: Path, folder: Path, forbidden: Int) {
+  found = file_details.metadata(folder, follow: true) else fail Fault.no_desk(desk.display())
+  if found.user != Process.user() { fail Fault.not_owner(folder.display()) }
+  if (found.mode & forbidden) != 0 { fail Fault.too_open(folder.display()) }
+}
+
+// A ledger that's missing or damaged is never taken for an empty one, which would lift every bar.
+fn load(desk: Path) -> Ledger {
+  path: Path = "{desk}/private/ledger.json"
+  saved = io.read(path) catch io.Error { reason: :missing, .. } {
+    fail Fault.no_desk(desk.display())
+  }
+
+  json.decode_saved<Ledger>(saved) catch e { fail Fault.damaged(path.display(), "{e}") }
+}
+
+fn save(desk: Path, ledger: Ledger) { io.save("{desk}/private/ledger.json", json.encode(ledger)) }
+
+// Returns the ledger for a report. It takes no lock, so decide nothing by it.
+pub fn look(desk: Path) -> Ledger {
+  check_private(desk)
+  load(desk)
+}
+
+// Makes one change, while all others wait, and returns once it's durable. `action` gets the time at
+// which its turn began.
+pub fn change<T: Owned, E>(desk: Path, action: fn(edit Ledger, Moment) -> T fails E) -> T {
+  check_private(desk)
+  _lock = io.lock("{desk}/private/")
+  var ledger = load(desk)
+  answer = action(edit ledger, Clock.now())
+  save(desk, ledger)
+  answer
+}
