@@ -2,11 +2,14 @@
 //
 //     DESK/private/              only its owner may enter, and its flock orders all changes
 //     DESK/private/ledger.json   replaced whole, so a crash leaves the old one or the new
+//     DESK/private/papers/       a bundle for each packet
 import file_details
 import io
 import json
 import unix { Process }
+import ./bundle
 import ./ledger { Ledger, Period }
+import ./names { Name }
 
 // Why the desk can't be used. Each case holds a path.
 pub type Fault =
@@ -14,6 +17,7 @@ pub type Fault =
   | desk_exists(Text)
   | not_owner(Text)
   | too_open(Text)
+  | overlaps(Text)
   | damaged(Text, why: Text)
 
 pub fn Fault.message(self) -> Text {
@@ -22,6 +26,7 @@ pub fn Fault.message(self) -> Text {
     :desk_exists(path) => "there is already a desk at {path}"
     :not_owner(path) => "only the owner of {path} can do that"
     :too_open(path) => "other users have too much access to {path}"
+    :overlaps(path) => "{path} overlaps the desk, so it could hold other packets"
     :damaged(path, why) => "{path} is damaged: {why}"
   }
 }
@@ -80,4 +85,24 @@ pub fn change<T: Owned, E>(desk: Path, action: fn(edit Ledger, Moment) -> T fail
   answer = action(edit ledger, Clock.now())
   save(desk, ledger)
   answer
+}
+
+// Stores a copy of the folder, and then puts the packet in the queue. Packing can be slow, so it
+// has a lock of its own, which also keeps the name free meanwhile.
+pub fn add_packet(desk: Path, name: Name, company: Name, folder: Path) {
+  check_private(desk)
+  if overlaps(desk, folder) { fail Fault.overlaps(folder.display()) }
+  io.make_private_folders("{desk}/private/papers")
+  _lock = io.lock("{desk}/private/papers/")
+
+  // Trying it first keeps an existing packet's papers from being overwritten.
+  var trial = load(desk)
+  trial.add_packet(name, company)
+
+  io.save_with("{desk}/private/papers/{name}", add => bundle.pack(folder, add))
+  change(desk, (edit ledger, _) => ledger.add_packet(name, company))
+}
+
+fn overlaps(desk: Path, folder: Path) -> Bool {
+  io.is_within(desk, folder) or io.is_within(folder, "{desk}/private")
 }

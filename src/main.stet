@@ -3,6 +3,7 @@ import cli
 import io
 import settings
 import system
+import ./bundle
 import ./desk
 import ./ledger { UserId }
 import ./names { Name }
@@ -16,12 +17,14 @@ data Options {
 }
 
 type Command =
-  | init(Setup)                         // create a desk, whose owner is its officer
-  | add_company(company: Name)          // add a company
+  | init(Setup)  // create a desk, whose owner is its officer
+  | add_company(company: Name)  // add a company
   | rivals(company: Name, other: Name)  // declare a rivalry, and list what it affects
-  | enroll(analyst: Name, Account)      // add an analyst, or bring back one who retired
-  | retire(analyst: Name)               // stop counting an analyst as a reviewer
-  | status                              // show the companies, analysts and packets
+  | enroll(analyst: Name, Account)  // add an analyst, or bring back one who retired
+  | retire(analyst: Name)  // stop counting an analyst as a reviewer
+  | add_packet(packet: Name, company: Name, folder: cli.File)  // queue a copy of a folder
+  | withdraw(packet: Name)  // take a waiting packet out of the queue
+  | status  // show the companies, analysts and packets
 
 data Setup {
   period: Duration,  // how long a claim bars rivals after it ends, such as 90d
@@ -56,6 +59,14 @@ fn run(folder: Path, command: Command) -> Text {
       ledger.retire(analyst)
       reports.gaps(ledger, now)
     })
+    :add_packet(packet, company, papers) => {
+      desk.add_packet(folder, packet, company, papers.path())
+      ""
+    }
+    :withdraw(packet) => desk.change(folder, (edit ledger, _) => {
+      ledger.withdraw(packet)
+      ""
+    })
     :status => reports.status(desk.look(folder), Clock.now())
   }
 }
@@ -79,6 +90,7 @@ fn main() -> u8 {
     return match e {
       Refusal(refusal) => report(refused, "refused: {refusal.message()}")
       desk.Fault(fault) => report(failed, fault.message())
+      bundle.Problem(problem) => report(failed, problem.message())
       io.Error(cause) => report(failed, cause.unquoted())
     }
   }

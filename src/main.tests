@@ -22,7 +22,13 @@ fn failure(message: Str) -> CommandResult {
 }
 
 fn with_machine(scene: fn()) {
-  scenarios.run(main, autostart: false, settings: ["REVIEW_DESK=desk"], scene)
+  scenarios.run(
+    main,
+    autostart: false,
+    settings: ["REVIEW_DESK=desk"],
+    files: [("in/acme/terms", "acme's terms"), ("in/globex/terms", "globex's terms")],
+    scene,
+  )
 }
 
 // Acme and Globex are rivals. Ann has the account that the tests run under.
@@ -85,4 +91,34 @@ test "a desk is created whole or not at all" with scenarios {
 
 test "two changes at once are both kept" with scenarios {
   with_desk(() => check_concurrent("enroll dan", "add-company initech", reads: ["status"]))
+}
+
+test "packets are queued and withdrawn" with scenarios {
+  with_desk(() => {
+    _ = ok("add-packet acme-1 acme in/acme")
+    expect run_command("add-packet acme-1 globex in/globex")
+      == refusal("there is already a packet named acme-1")
+    expect (read_file("desk/private/papers/acme-1") else "").contains("acme's terms")
+    expect run_command("add-packet acme-2 acme missing").exit_code == 3
+    _ = ok("withdraw acme-1")
+    expect ok("status").contains("Packets:\n  acme-1  acme  withdrawn\nWork")
+  })
+}
+
+test "a packet can't hold the desk's own files" with scenarios {
+  with_desk(() => {
+    folder = each(".", "desk", "desk/private/papers")
+    expect run_command("add-packet acme-1 acme {folder}")
+      == failure("{folder} overlaps the desk, so it could hold other packets")
+  })
+}
+
+test "a packet is added whole or not at all" with scenarios {
+  with_desk(() => check_all_or_nothing("add-packet acme-1 acme in/acme", reads: ["status"]))
+}
+
+test "two packets of one name can't mix up their companies and papers" with scenarios {
+  with_desk(
+    () => check_concurrent("add-packet deal acme in/acme", "add-packet deal globex in/globex")
+  )
 }

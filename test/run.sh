@@ -31,3 +31,17 @@ expect_text err 'too much access to desk/private'
 chmod 700 desk/private
 run 0 status
 expect_text out 'Barred period: 90 days'
+
+mkdir -p in/acme/notes in/globex
+echo "acme's terms" > in/acme/notes/terms
+echo "globex's terms" > in/globex/terms
+run 0 add-company acme
+run 0 add-company globex
+run 0 add-packet acme-1 acme in/acme
+run 0 add-packet globex-1 globex "$PWD/in/globex"
+run 3 add-packet everything acme .
+expect_text err 'overlaps the desk'
+ln -s ../globex/terms in/acme/link
+run 3 add-packet acme-2 acme in/acme
+expect_text err 'link is a symbolic link'
+rm in/acme/link
