@@ -106,3 +106,23 @@ pub fn add_packet(desk: Path, name: Name, company: Name, folder: Path) {
 fn overlaps(desk: Path, folder: Path) -> Bool {
   io.is_within(desk, folder) or io.is_within(folder, "{desk}/private")
 }
+
+// A packet's bundle. Only `hand_out` makes one.
+pub type Papers { pub readonly packet: Name, pub readonly file: io.File }
+
+// Opens the papers of the packet that `choose` names, which it may claim first. They're opened
+// before the save, so that nobody is barred over papers that have gone missing.
+//
+// It saves even if nothing changed. A run that was killed in its save can leave a claim that's
+// visible but not yet durable, and papers mustn't leave on the strength of that.
+pub fn hand_out<E>(
+  desk: Path,
+  analyst: Name,
+  choose: fn(edit Ledger, Moment) -> Name fails E,
+) -> Papers {
+  change(desk, (edit ledger, now) => {
+    packet = choose(edit ledger, now)
+    ledger.check_may_read(analyst, packet, now)
+    Papers { packet, file: io.open("{desk}/private/papers/{packet}") }
+  })
+}

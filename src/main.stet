@@ -1,9 +1,11 @@
 // The command line: what can be asked, what's printed, and the exit codes.
 import cli
+import error
 import io
 import settings
 import system
 import ./bundle
+import ./client
 import ./desk
 import ./ledger { UserId }
 import ./names { Name }
@@ -25,6 +27,11 @@ type Command =
   | add_packet(packet: Name, company: Name, folder: cli.File)  // queue a copy of a folder
   | withdraw(packet: Name)  // take a waiting packet out of the queue
   | status  // show the companies, analysts and packets
+  | claim_packet(packet: Name?, Delivery)  // take a packet, or the one that suits you best
+  | fetch(packet: Name, Delivery)  // get another copy of a packet that you hold
+  | return_packet(packet: Name, Asker)  // give a packet back unfinished
+  | finish(packet: Name, Asker)  // say that a packet's review is done
+  | history(Asker)  // list all of your claims
 
 data Setup {
   period: Duration,  // how long a claim bars rivals after it ends, such as 90d
@@ -34,7 +41,19 @@ data Account {
   uid: UserId?,  // her Linux user ID
 }
 
+data Asker {
+  analyst: Name,  // the analyst whom the officer acts for
+}
+
+data Delivery {
+  into: cli.File,  // a new folder for the papers
+  analyst: Name,   // the analyst whom the officer acts for
+}
+
 Options is cli.Cli { desk as "--desk FOLDER", command as "COMMAND" }
+Command is cli.Cli { claim_packet as "claim", return_packet as "return" }
+Asker is cli.Cli { analyst as "--for ANALYST" }
+Delivery is cli.Cli { into as "--into FOLDER", analyst as "--for ANALYST" }
 
 // Carries out the command, and returns what to print.
 fn run(folder: Path, command: Command) -> Text {
@@ -68,6 +87,12 @@ fn run(folder: Path, command: Command) -> Text {
       ""
     })
     :status => reports.status(desk.look(folder), Clock.now())
+    :claim_packet(packet, to) =>
+      client.collect(folder, to.analyst, :claim_packet(packet), to.into.path())
+    :fetch(packet, to) => client.collect(folder, to.analyst, :fetch(packet), to.into.path())
+    :return_packet(packet, asker) => client.ask(folder, asker.analyst, :close(packet, :returned))
+    :finish(packet, asker) => client.ask(folder, asker.analyst, :close(packet, :finished))
+    :history(asker) => client.ask(folder, asker.analyst, :history)
   }
 }
 
@@ -92,6 +117,7 @@ fn main() -> u8 {
       desk.Fault(fault) => report(failed, fault.message())
       bundle.Problem(problem) => report(failed, problem.message())
       io.Error(cause) => report(failed, cause.unquoted())
+      error.Error(cause) => report(failed, cause.operator_message())
     }
   }
 

@@ -1,6 +1,6 @@
 // These tests run the real main on a simulated machine.
 import server/scenarios {
-  CommandResult, check_all_or_nothing, check_concurrent, read_file, remove_file, run_command,
+  CommandResult, check_all_or_nothing, check_concurrent, read_file, remove_file, run_command, wait,
   write_file,
 }
 
@@ -121,4 +121,63 @@ test "two packets of one name can't mix up their companies and papers" with scen
   with_desk(
     () => check_concurrent("add-packet deal acme in/acme", "add-packet deal globex in/globex")
   )
+}
+
+fn with_packets(scene: fn()) {
+  with_desk(() => {
+    _ = ok("add-packet acme-1 acme in/acme")
+    _ = ok("add-packet globex-1 globex in/globex")
+    scene()
+  })
+}
+
+fn is_refused(command: Str, words: Str) -> Bool {
+  outcome = run_command(command)
+  outcome.exit_code == 1 and outcome.stdout == "" and outcome.stderr.contains(words)
+}
+
+test "an analyst gets her papers, and a rival's only a period after she returns them"
+    with scenarios {
+  with_packets(() => {
+    write_file("in/acme/terms", "edited after the packet was added")
+    expect ok("claim --for bob --into first") == "acme-1\n"
+    expect read_file("first/terms") == "acme's terms"
+    expect run_command("claim globex-1 --for bob --into second")
+      == refusal("bob is barred from globex while holding acme-1")
+    expect run_command("fetch globex-1 --for bob --into second")
+      == refusal("bob doesn't hold globex-1")
+
+    _ = ok("return acme-1 --for bob")
+    wait(24h * 89)
+    expect is_refused("claim globex-1 --for bob --into second", "bob is barred from globex until")
+    expect read_file("second/terms") is none
+
+    wait(24h)
+    expect ok("claim globex-1 --for bob --into second") == "globex-1\n"
+    _ = ok("fetch globex-1 --for bob --into third")
+    expect read_file("third/terms") == "globex's terms"
+    _ = ok("finish globex-1 --for bob")
+    expect ok("history --for bob").lines().size == 3
+  })
+}
+
+test "a claim that would use up the last reviewer is refused" with scenarios {
+  with_packets(() => {
+    _ = ok("retire ann")
+    _ = ok("add-packet acme-2 acme in/acme")
+    _ = ok("claim acme-1 --for bob --into bob")
+    expect run_command("claim acme-2 --for cat --into cat")
+      == refusal("cat is the last eligible reviewer for globex-1")
+    expect ok("claim --for cat --into cat") == "globex-1\n"
+  })
+}
+
+test "a folder that can't be made, or papers that are missing, cost no exposure" with scenarios {
+  with_packets(() => {
+    expect run_command("claim --for bob --into {each("in", "in/acme/terms", "no/such")}").exit_code
+      == 3
+    remove_file("desk/private/papers/acme-1")
+    expect run_command("claim acme-1 --for bob --into out").exit_code == 3
+    expect ok("history --for bob") == "Claims by bob: none\n"
+  })
 }
