@@ -68,7 +68,11 @@ fn load(desk: Path) -> Ledger {
   json.decode_saved<Ledger>(saved) catch e { fail Fault.damaged(path.display(), "{e}") }
 }
 
-fn save(desk: Path, ledger: Ledger) { io.save("{desk}/private/ledger.json", json.encode(ledger)) }
+fn save(desk: Path, ledger: Ledger) {
+  claim if succeeds { io.save(durable: true) returned _ }
+
+  io.save("{desk}/private/ledger.json", json.encode(ledger))
+}
 
 // Returns the ledger for a report. It takes no lock, so decide nothing by it.
 pub fn look(desk: Path) -> Ledger {
@@ -120,6 +124,12 @@ pub fn hand_out<E>(
   analyst: Name,
   choose: fn(edit Ledger, Moment) -> Name fails E,
 ) -> Papers {
+  claim if succeeds {
+    last save(_, saved) returned _ and saved.history.any(entry => {
+      entry.analyst == analyst and entry.packet == result.packet and entry.closed is none
+    })
+  }
+
   change(desk, (edit ledger, now) => {
     packet = choose(edit ledger, now)
     ledger.check_may_read(analyst, packet, now)

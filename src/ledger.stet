@@ -42,12 +42,16 @@ pub type Ledger {
   claim every name, packet in @packets {
     if packet.stage is :held(at) { at < @history.size and @history[at].packet == name }
   }
-  claim every method {
-    forgets_nothing(old self, self) and keeps_rivals_apart(old self, self)
-  }
+  claim every method { follows_the_rules(old self, self) }
+
+pub spec fn follows_the_rules(before: Ledger, after: Ledger) -> Bool {
+  forgets_nothing(before, after)
+    and keeps_rivals_apart(before, after)
+    and strands_nothing(before, after)
+}
 
 // No claim or rivalry is removed or rewritten. An open claim may be closed, but not backdated.
-pub spec fn forgets_nothing(before: Ledger, after: Ledger) -> Bool {
+spec fn forgets_nothing(before: Ledger, after: Ledger) -> Bool {
   after.period == before.period
     and after.history.size >= before.history.size
     and (every at, was in before.history { continues(was, after.history[at]) })
@@ -65,7 +69,7 @@ spec fn continues(was: Claim, now: Claim) -> Bool {
 }
 
 // Each new claim comes a whole period after its analyst gave up the last of any rival's packets.
-pub spec fn keeps_rivals_apart(before: Ledger, after: Ledger) -> Bool {
+spec fn keeps_rivals_apart(before: Ledger, after: Ledger) -> Bool {
   every at in before.history.size..after.history.size {
     every earlier in 0..at { is_apart(after, after.history[earlier], after.history[at]) }
   }
@@ -75,6 +79,18 @@ spec fn is_apart(ledger: Ledger, earlier: Claim, later: Claim) -> Bool {
   earlier.analyst != later.analyst
     or not (ledger.rivals.get(earlier.company) is some(others) and others.has(later.company))
     or (earlier.closed is some(closed) and later.opened - closed >= ledger.period)
+}
+
+// Each waiting packet that had a reviewer before a new claim still has one after it.
+spec fn strands_nothing(before: Ledger, after: Ledger) -> Bool {
+  every at in before.history.size..after.history.size {
+    every _, packet in after.packets {
+      if packet.stage is :waiting
+          and has_reviewer(before, packet.company, after.history[at].opened) {
+        has_reviewer(after, packet.company, after.history[at].opened)
+      }
+    }
+  }
 }
 
 spec fn is_eligible(ledger: Ledger, name: Str, company: Str, now: Moment) -> Bool {
@@ -263,13 +279,6 @@ pub fn Ledger.claim_packet(edit self, analyst: Name, name: Name, now: Moment) {
       and packet.stage is :waiting
       and is_eligible(old self, analyst, packet.company, now)
       and not is_needed_by_rival(old self, analyst, packet.company, now))
-
-  // No waiting packet loses its last reviewer.
-  claim every _, packet in @packets {
-    if packet.stage is :waiting and has_reviewer(old self, packet.company, now) {
-      has_reviewer(self, packet.company, now)
-    }
-  }
 
   claim if fails { identical(self, old self) }
   claim if succeeds {

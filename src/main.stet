@@ -7,10 +7,15 @@ import system
 import ./bundle
 import ./client
 import ./desk
-import ./ledger { UserId }
+import ./ledger { UserId, follows_the_rules }
 import ./names { Name }
 import ./refusals { Refusal }
 import ./reports
+
+// Whatever a command saves follows from what it loaded, by the ledger's rules.
+claim before desk.save(_, saved) {
+  last desk.load returned loaded and follows_the_rules(loaded, saved)
+}
 
 // Hands out confidential review packets, and keeps each analyst away from rival companies.
 data Options {

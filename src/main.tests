@@ -1,7 +1,8 @@
 // These tests run the real main on a simulated machine.
+import tasks
 import server/scenarios {
-  CommandResult, check_all_or_nothing, check_concurrent, read_file, remove_file, run_command, wait,
-  write_file,
+  CommandResult, check_all_or_nothing, check_concurrent, main_host, power_loss, read_file,
+  remove_file, run_command, wait, write_file,
 }
 
 const ledger_file = "desk/private/ledger.json"
@@ -179,5 +180,66 @@ test "a folder that can't be made, or papers that are missing, cost no exposure"
     remove_file("desk/private/papers/acme-1")
     expect run_command("claim acme-1 --for bob --into out").exit_code == 3
     expect ok("history --for bob") == "Claims by bob: none\n"
+  })
+}
+
+// Whether any of a company's papers have left the desk, even into an unfinished folder.
+fn has_left_the_desk(company: Str) -> Bool {
+  main_host().edit_disk(disk => disk.files.any((path, contents) => {
+    not path.starts_with("in/") and not path.starts_with("desk/") and contents.starts_with(company)
+  }))
+}
+
+test "whatever fails, papers that left the desk are on the record" with scenarios {
+  with_packets(() => {
+    _ = simulate(() => run_command("claim acme-1 --for bob --into first"))
+    if each(false, true) { _ = run_command("fetch acme-1 --for bob --into second") }
+    has_seen = has_left_the_desk("acme")
+    power_loss()
+    is_recorded = ok("history --for bob").contains("acme-1")
+    expect is_recorded or not has_seen
+    expect is_refused("claim globex-1 --for bob --into third", "barred") == is_recorded
+  })
+}
+
+test "whatever fails in a return, the bar stays" with scenarios {
+  with_packets(() => {
+    _ = ok("claim acme-1 --for bob --into first")
+    _ = simulate(() => run_command("return acme-1 --for bob"))
+    power_loss()
+    expect is_refused("claim globex-1 --for bob --into second", "barred")
+  })
+}
+
+// Runs the commands at the same time, in many orders, and returns their exit codes, sorted.
+fn race(commands: [Text]) -> List<Int> {
+  simulate(
+    only: [],
+    () => tasks.map_index(commands.size, at => run_command(commands[at]).exit_code),
+  ).sorted()
+}
+
+test "an analyst at two terminals gets only one of two rivals" with scenarios {
+  with_packets(() => {
+    expect race(["claim acme-1 --for bob --into a", "claim globex-1 --for bob --into b"]) == [0, 1]
+    expect has_left_the_desk("acme") != has_left_the_desk("globex")
+  })
+}
+
+test "two analysts at once can't both get one packet" with scenarios {
+  with_packets(() => {
+    expect race(["claim acme-1 --for bob --into a", "claim acme-1 --for cat --into b"]) == [0, 1]
+  })
+}
+
+test "three analysts at once still leave one for the rival" with scenarios {
+  with_packets(() => {
+    _ = ok("add-packet acme-2 acme in/acme")
+    _ = ok("add-packet acme-3 acme in/acme")
+    expect race([
+      "claim acme-1 --for ann --into a",
+      "claim acme-2 --for bob --into b",
+      "claim acme-3 --for cat --into c",
+    ]) == [0, 0, 1]
   })
 }
