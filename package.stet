@@ -4,3 +4,6 @@ stet 55 sha384:26ddffcae810c9e652173bd82c143449b901fbec22662ef3d37be99e9c436ea6b
 limits src/main.stet
   may edit $--desk, $REVIEW_DESK, $--into
   may read args
+  may listen on $--desk/socket, $REVIEW_DESK/socket
+  may connect to $--desk/socket, $REVIEW_DESK/socket
+  only src/service may use Sockets.set_permissions

@@ -1,29 +1,68 @@
 // The analyst's side of a request: asking the desk, and putting the papers in her folder.
-import file_trees { TreeWriter }
+//
+// With an analyst's name, the request is made straight on the desk's files, which only the officer
+// can open. Without one it goes to the service, which knows the caller by her account.
+import json
+import net
 import streams { Buffer }
 import ./bundle
 import ./counter { Request }
 import ./names { Name }
+import ./service { Reply }
 
-// Returns the text of an answer that has no papers.
-pub fn ask(desk: Path, analyst: Name, request: Request) -> Text {
-  counter.answer(desk, analyst, request).text
-}
+pub type Trouble = not_served(Text) | refused(Text) | desk_failed
 
-// The folder is begun before the request is made, so a name that's taken costs her no exposure.
-pub fn collect(desk: Path, analyst: Name, request: Request, into: Path) -> Text {
-  var text = ""
-  bundle.create_folder(
-    into,
-    (edit tree) => text = collect_at_desk(desk, analyst, request, edit tree),
-  )
+// Makes a request that's answered with text.
+pub fn ask(desk: Path, analyst: Name?, request: Request) -> Text {
+  if analyst is some(name) {
+    :text(text) = counter.answer(desk, name, request) else panic("this request has no papers")
+    return text
+  }
+
+  var input = Buffer.new()
+  :text(text) = exchange(connect(desk), request, edit input) else fail bundle.Problem.garbled
   text
 }
 
-fn collect_at_desk(desk: Path, analyst: Name, request: Request, edit tree: TreeWriter) -> Text {
-  answer = counter.answer(desk, analyst, request)
-  papers = answer.papers else panic("a claim or a fetch is answered with papers")
-  var input = Buffer.new(), at: Size = 0
-  bundle.unpack(edit tree, edit input, () => papers.file.next_at(edit at))
-  answer.text
+// Makes a request that's answered with papers, and returns a line with their packet's name. The
+// folder is begun first, so that one which can't be made costs her no exposure.
+pub fn collect(desk: Path, analyst: Name?, request: Request, into: Path) -> Text {
+  var granted: Name? = none, input = Buffer.new()
+  bundle.create_folder(into, (edit tree) => {
+    if analyst is some(name) {
+      :papers(papers) = counter.answer(desk, name, request) else panic("this request has papers")
+      granted = papers.packet
+      var at: Size = 0
+      bundle.unpack(edit tree, edit input, () => papers.file.next_at(edit at))
+    } else {
+      connection = connect(desk)
+      :papers(packet) = exchange(connection, request, edit input) else fail bundle.Problem.garbled
+      granted = packet
+      bundle.unpack(edit tree, edit input, () => connection.next())
+    }
+  }) catch e {
+    if granted is some(packet) {
+      Log.line("reviewdesk: {packet} is claimed, but wasn't delivered. Try again with fetch.")
+    }
+
+    fail e
+  }
+
+  "{granted else panic("the papers were delivered")}\n"
+}
+
+fn connect(desk: Path) -> net.Conn {
+  net.connect_at("{desk}/socket") catch _ { fail Trouble.not_served(desk.display()) }
+}
+
+// Whatever arrives after the reply stays in `input`.
+fn exchange(connection: net.Conn, request: Request, edit input: Buffer) -> Reply {
+  connection.add("{json.encode(request)}\n")
+  frame = bundle.read_frame(edit input, () => connection.next())
+  reply = json.decode<Reply>(frame) catch _ { fail bundle.Problem.garbled }
+  match reply {
+    :refused(why) => fail Trouble.refused(why)
+    :failed => fail Trouble.desk_failed
+    :text(_) | :papers(_) => reply
+  }
 }

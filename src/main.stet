@@ -11,6 +11,7 @@ import ./ledger { UserId, follows_the_rules }
 import ./names { Name }
 import ./refusals { Refusal }
 import ./reports
+import ./service
 
 // Whatever a command saves follows from what it loaded, by the ledger's rules.
 claim before desk.save(_, saved) {
@@ -32,6 +33,7 @@ type Command =
   | add_packet(packet: Name, company: Name, folder: cli.File)  // queue a copy of a folder
   | withdraw(packet: Name)  // take a waiting packet out of the queue
   | status  // show the companies, analysts and packets
+  | serve  // answer analysts at the desk's socket, until SIGTERM
   | claim_packet(packet: Name?, Delivery)  // take a packet, or the one that suits you best
   | fetch(packet: Name, Delivery)  // get another copy of a packet that you hold
   | return_packet(packet: Name, Asker)  // give a packet back unfinished
@@ -47,12 +49,12 @@ data Account {
 }
 
 data Asker {
-  analyst: Name,  // the analyst whom the officer acts for
+  analyst: Name?,  // the analyst whom the officer acts for
 }
 
 data Delivery {
   into: cli.File,  // a new folder for the papers
-  analyst: Name,   // the analyst whom the officer acts for
+  analyst: Name?,  // the analyst whom the officer acts for
 }
 
 Options is cli.Cli { desk as "--desk FOLDER", command as "COMMAND" }
@@ -92,6 +94,10 @@ fn run(folder: Path, command: Command) -> Text {
       ""
     })
     :status => reports.status(desk.look(folder), Clock.now())
+    :serve => {
+      service.serve(folder)
+      ""
+    }
     :claim_packet(packet, to) =>
       client.collect(folder, to.analyst, :claim_packet(packet), to.into.path())
     :fetch(packet, to) => client.collect(folder, to.analyst, :fetch(packet), to.into.path())
@@ -119,6 +125,9 @@ fn main() -> u8 {
   output = run(folder, options.command) catch e {
     return match e {
       Refusal(refusal) => report(refused, "refused: {refusal.message()}")
+      client.Trouble(:refused(why)) => report(refused, "refused: {why}")
+      client.Trouble(:not_served(path)) => report(failed, "can't reach a service at {path}/socket")
+      client.Trouble(:desk_failed) => report(failed, "the desk failed, and its log says why")
       desk.Fault(fault) => report(failed, fault.message())
       bundle.Problem(problem) => report(failed, problem.message())
       io.Error(cause) => report(failed, cause.unquoted())

@@ -2,7 +2,7 @@
 import tasks
 import server/scenarios {
   CommandResult, check_all_or_nothing, check_concurrent, main_host, power_loss, read_file,
-  remove_file, run_command, wait, write_file,
+  remove_file, run_command, HostProcess, becomes_true, start_command, wait, write_file,
 }
 
 const ledger_file = "desk/private/ledger.json"
@@ -241,5 +241,79 @@ test "three analysts at once still leave one for the rival" with scenarios {
       "claim acme-2 --for bob --into b",
       "claim acme-3 --for cat --into c",
     ]) == [0, 0, 1]
+  })
+}
+
+fn start_service() -> HostProcess {
+  service = start_command("serve")
+  expect becomes_true(5s, () => service.stderr().contains("serving analysts"))
+  service
+}
+
+test "the service knows an analyst by her account" with scenarios {
+  with_packets(() => {
+    expect run_command("history") == failure("can't reach a service at desk/socket")
+    service = start_service()
+    expect ok("claim --into first") == "acme-1\n"
+    expect read_file("first/terms") == "acme's terms"
+    expect run_command("claim globex-1 --into second")
+      == refusal("ann is barred from globex while holding acme-1")
+
+    _ = ok("claim globex-1 --for bob --into bob")
+    expect run_command(each("fetch globex-1 --into second", "return globex-1", "finish globex-1"))
+      == refusal("ann doesn't hold globex-1")
+    expect ok("fetch acme-1 --into second") == "acme-1\n"
+    _ = ok("finish acme-1")
+    expect ok("history") == ok("history --for ann")
+
+    service.signal(:term)
+    expect service.wait_for_exit(1m) == 0
+  })
+}
+
+test "the service refuses an account that isn't enrolled" with scenarios {
+  with_machine(() => {
+    _ = ok("init --period 1h")
+    _ = ok("enroll ann --uid 1001")
+    _ = start_service()
+    expect run_command(each("history", "claim --into out")) == refusal("no analyst has user ID 0")
+  })
+}
+
+test "the service keeps its failures' details from analysts, and carries on" with scenarios {
+  with_packets(() => {
+    service = start_service()
+    remove_file("desk/private/papers/acme-1")
+    expect run_command("claim --into out") == failure("the desk failed, and its log says why")
+    expect service.stderr().contains("papers/acme-1")
+    expect ok("claim globex-1 --into out") == "globex-1\n"
+  })
+}
+
+test "a delivery that fails says that the claim stands" with scenarios {
+  with_packets(() => {
+    _ = start_service()
+    write_file("desk/private/papers/acme-1", "")
+    outcome = run_command("claim --into out")
+    expect outcome.exit_code == 3 and outcome.stderr.contains("acme-1 is claimed")
+    expect is_refused("claim globex-1 --into out", "barred")
+  })
+}
+
+test "an analyst gets one of two rivals, from the service and the officer at once" with scenarios {
+  with_packets(() => {
+    _ = start_service()
+    other = each("claim globex-1 --into b", "claim globex-1 --for ann --into b")
+    expect race(["claim acme-1 --into a", other]) == [0, 1]
+  })
+}
+
+test "whatever fails, papers that the service sent are on the record" with scenarios {
+  with_packets(() => {
+    _ = start_service()
+    _ = simulate(() => run_command("claim acme-1 --into first"))
+    has_seen = has_left_the_desk("acme")
+    power_loss()
+    expect ok("history --for ann").contains("acme-1") or not has_seen
   })
 }

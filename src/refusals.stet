@@ -5,6 +5,7 @@ pub type Refusal =
   | company_exists(Text)
   | own_rival(Text)
   | unknown_analyst(Text)
+  | unknown_account(uid: Int)
   | analyst_exists(Text)
   | account_taken(uid: Int, analyst: Text)
   | other_account(Text)
@@ -25,6 +26,7 @@ pub fn Refusal.message(self) -> Text {
     :company_exists(company) => "there is already a company named {company}"
     :own_rival(company) => "{company} can't be its own rival"
     :unknown_analyst(analyst) => "there is no analyst named {analyst}"
+    :unknown_account(uid) => "no analyst has user ID {uid}"
     :analyst_exists(analyst) => "{analyst} is already enrolled"
     :account_taken(uid, analyst) => "user ID {uid} belongs to {analyst}"
     :other_account(analyst) => "{analyst}'s account can't be changed"
