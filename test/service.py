@@ -1,0 +1,98 @@
+#!/usr/bin/env python3
+# Tries the built program, $PROGRAM, with real processes, locks and sockets, in an empty folder.
+import contextlib, filecmp, os, shutil, socket, stat, subprocess
+
+PROGRAM = os.environ["PROGRAM"]
+os.environ["REVIEW_DESK"] = "desk"
+
+
+def start(command):
+    return subprocess.Popen(
+        [PROGRAM, *command.split()], stdout=subprocess.PIPE, stderr=subprocess.PIPE, text=True
+    )
+
+
+def run(command, code=0):
+    process = start(command)
+    out, err = process.communicate(timeout=60)
+    assert process.returncode == code, (command, process.returncode, err)
+    return out + err
+
+
+@contextlib.contextmanager
+def service():
+    process = start("serve")
+    try:
+        assert "serving analysts" in process.stderr.readline()
+        yield process
+    finally:
+        process.kill()
+        process.wait()
+
+
+def send(request):
+    connection = socket.socket(socket.AF_UNIX)
+    connection.settimeout(30)
+    connection.connect("desk/socket")
+    connection.sendall(request)
+    return connection
+
+
+def new_desk(companies):
+    shutil.rmtree("desk", ignore_errors=True)
+    run("init --period 90d")
+    run(f"enroll me --uid {os.geteuid()}")
+    run("enroll spare")
+    for at, company in enumerate(companies):
+        run(f"add-company {company}")
+        run(f"add-packet {company}-1 {company} papers")
+        for other in companies[:at]:
+            run(f"rivals {company} {other}")
+
+
+def mode(path):
+    return stat.S_IMODE(os.stat(path).st_mode)
+
+
+# The scan is larger than a socket's buffer, and its name isn't UTF-8.
+SCAN = os.fsdecode(b"scan-\xff")
+os.mkdir("papers")
+with open(f"papers/{SCAN}", "wb") as file:
+    file.write(os.urandom(4 << 20))
+
+# Of eight terminals that claim eight rivals at once, one wins. Half of them use the socket.
+companies = [f"firm{n}" for n in range(8)]
+new_desk(companies)
+with service():
+    assert mode("desk/socket") == 0o666
+    claims = [
+        start(f"claim {company}-1 --into {company} {'--for me' if at % 2 else ''}")
+        for at, company in enumerate(companies)
+    ]
+    assert sorted(claim.wait(60) for claim in claims) == [0] + [1] * 7
+    [won] = [company for company in companies if os.path.exists(company)]
+    assert filecmp.cmp(f"papers/{SCAN}", f"{won}/{SCAN}", shallow=False)
+    assert (mode(won), mode(f"{won}/{SCAN}")) == (0o700, 0o600)
+
+new_desk(["acme", "globex"])
+with service():
+    run("serve", code=3)  # A second service doesn't take over the socket.
+
+    # Neither nonsense nor a silent caller stops it.
+    silent = send(b"")
+    for nonsense in [b"hello\n", b'{"fetch":"../ledger.json"}\n']:
+        assert b"isn't a request" in send(nonsense).recv(100)
+    assert send(b"x" * 5000).recv(100) == b""
+
+    # An analyst who stalls her transfer holds nobody up. Then the service is killed in the middle.
+    stalled = send(b'{"claim_packet":"acme-1"}\n')
+    assert b"acme-1" in stalled.recv(100)
+    run("enroll late")
+    assert "acme-1" in run("history")
+
+with service() as second:
+    assert "barred from globex" in run("claim globex-1 --into rival", code=1)
+    run("fetch acme-1 --into again")
+    assert filecmp.cmp(f"papers/{SCAN}", f"again/{SCAN}", shallow=False)
+    second.terminate()
+    assert second.wait(30) == 0

@@ -1,0 +1,73 @@
+#!/usr/bin/env python3
+# Runs each command of the built program, $PROGRAM, on a desk with years of work in it.
+import datetime, filecmp, json, os, subprocess, time
+
+COMPANIES, ANALYSTS, CLAIMS, WAITING, SECTOR = 2_000, 500, 100_000, 5_000, 20
+os.environ["REVIEW_DESK"] = "desk"
+
+
+def run(command):
+    began = time.monotonic()
+    done = subprocess.run(
+        [os.environ["PROGRAM"], *command.split()], check=True, stdout=subprocess.PIPE, text=True
+    )
+    print(f"{time.monotonic() - began:5.2f} s  {command}")
+    return done.stdout
+
+
+def rivals_of(company):
+    first = company - company % SECTOR
+    return [f"c{other}" for other in range(first, first + SECTOR) if other != company]
+
+
+# Every claim still binds. Each analyst has kept to four companies, in four sectors.
+today = datetime.datetime.now(datetime.timezone.utc).strftime("%Y-%m-%dT00:00:00Z")
+ledger = {
+    "period": 90 * 86_400,
+    "rivals": {f"c{n}": rivals_of(n) for n in range(COMPANIES)},
+    "analysts": {f"a{n}": {"is_retired": False} for n in range(ANALYSTS)},
+    "packets": {
+        f"p{n}": {"company": f"c{n % COMPANIES}", "stage": "finished" if n < CLAIMS else "waiting"}
+        for n in range(CLAIMS + WAITING)
+    },
+    "history": [
+        {
+            "analyst": f"a{n % ANALYSTS}",
+            "packet": f"p{n}",
+            "company": f"c{n % COMPANIES}",
+            "opened": today,
+            "closed": today,
+        }
+        for n in range(CLAIMS)
+    ],
+}
+
+run("init --period 90d")
+with open("desk/private/ledger.json", "w") as file:
+    json.dump(ledger, file)
+
+deep = "papers" + "/d" * 200
+os.makedirs(deep)
+for n in range(2_000):
+    with open(f"papers/{n}", "w") as file:
+        file.write(f"page {n}")
+with open(f"{deep}/scan", "wb") as file:
+    file.write(os.urandom(1 << 20) * 100)
+
+run("add-company newcomer")
+run("add-packet large newcomer papers")
+run("enroll fresh")
+
+# Only the new packet has papers, and it's the only one that costs no rival a reviewer.
+assert run("claim --for fresh --into first") == "large\n"
+assert len(os.listdir("first")) == 2_001
+assert filecmp.cmp(f"{deep}/scan", deep.replace("papers", "first") + "/scan", shallow=False)
+run("return large --for fresh")
+assert run("rivals c0 c500").count("CONFLICT") == 100
+run("rivals newcomer c1")
+run("claim large --for fresh --into second")
+run("finish large --for fresh")
+run("retire fresh")
+run(f"withdraw p{CLAIMS}")
+assert len(run("history --for a0").splitlines()) == 201
+assert len(run("status").splitlines()) > CLAIMS + WAITING
