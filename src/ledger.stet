@@ -222,20 +222,18 @@ pub fn Ledger.declare_rivals(edit self, first: Name, second: Name) {
 }
 
 // An account belongs to one analyst for good, so nobody can shed her history by taking a new name.
-// For the same reason, someone who has retired comes back under her old name and account.
+// For the same reason, enrolling a known name is how she comes back, or gets her first account.
 pub fn Ledger.enroll(edit self, name: Name, uid: UserId?) {
-  if edit @analysts.get(name) is some(known) {
-    if not known.is_retired { fail Refusal.analyst_exists(name) }
-    if uid is not none and uid != known.uid { fail Refusal.other_account(name) }
-    known.is_retired = false
-    return
-  }
-
-  if uid is some(id) and @analyst_with_uid(id) is some(owner) {
+  if uid is some(id) and @analyst_with_uid(id) is some(owner) and owner != name {
     fail Refusal.account_taken(id, owner)
   }
 
-  @analysts[name] = Analyst { uid, is_retired: false }
+  known = @analysts.get(name)
+  account = known?.uid else uid
+  if uid is not none and uid != account { fail Refusal.other_account(name) }
+  enrolled = Analyst { uid: account, is_retired: false }
+  if known == enrolled { fail Refusal.analyst_exists(name) }
+  @analysts[name] = enrolled
 }
 
 // Someone who has left mustn't go on counting as a packet's last reviewer.

@@ -153,7 +153,6 @@ test "a retired analyst doesn't count as a reviewer, and comes back with her his
   expect ledger.claim_packet("ann", "globex-1", now) fails Refusal.retired("ann")
   expect ledger.claim_packet("bob", "acme-1", now) fails Refusal.last_reviewer("bob", "globex-1")
 
-  expect ledger.enroll("ann", 1001) fails Refusal.other_account("ann")
   ledger.enroll("ann", none)
   expect ledger.claim_packet("ann", "acme-1", now) fails Refusal.barred(
     "ann",
@@ -162,4 +161,15 @@ test "a retired analyst doesn't count as a reviewer, and comes back with her his
     on_day(90),
   )
   ledger.claim_packet("bob", "acme-1", now)
+}
+
+test "an analyst can be given an account later, but never another" {
+  var ledger = firm(["ann"])
+  ledger.enroll("ann", 1001)
+  expect ledger.enroll("ann", 1001) fails Refusal.analyst_exists("ann")
+  ledger.retire("ann")
+  expect ledger.enroll("ann", 1002) fails Refusal.other_account("ann")
+  expect ledger.enroll("anna", 1001) fails Refusal.account_taken(1001, "ann")
+  ledger.enroll("ann", none)
+  expect ledger.analyst_with_uid(1001) == "ann"
 }

@@ -28,7 +28,7 @@ type Command =
   | init(Setup)  // create a desk, whose owner is its officer
   | add_company(company: Name)  // add a company
   | rivals(company: Name, other: Name)  // declare a rivalry, and list what it affects
-  | enroll(analyst: Name, Account)  // add an analyst, or bring back one who retired
+  | enroll(analyst: Name, Account)  // add an analyst, bring her back, or give her an account
   | retire(analyst: Name)  // stop counting an analyst as a reviewer
   | add_packet(packet: Name, company: Name, folder: cli.File)  // queue a copy of a folder
   | withdraw(packet: Name)  // take a waiting packet out of the queue
