@@ -10,7 +10,7 @@ import ./counter { Request }
 import ./names { Name }
 import ./service { Reply }
 
-pub type Trouble = not_served(Text) | refused(Text) | desk_failed
+pub type Trouble = not_served(why: Text) | refused(Text) | desk_failed
 
 // Makes a request that's answered with text.
 pub fn ask(desk: Path, analyst: Name?, request: Request) -> Text {
@@ -52,7 +52,7 @@ pub fn collect(desk: Path, analyst: Name?, request: Request, into: Path) -> Text
 }
 
 fn connect(desk: Path) -> net.Conn {
-  net.connect_at("{desk}/socket") catch _ { fail Trouble.not_served(desk.display()) }
+  net.connect_at("{desk}/socket") catch e { fail Trouble.not_served(e.operator_message()) }
 }
 
 // Whatever arrives after the reply stays in `input`.

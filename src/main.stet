@@ -126,7 +126,7 @@ fn main() -> u8 {
     return match e {
       Refusal(refusal) => report(refused, "refused: {refusal.message()}")
       client.Trouble(:refused(why)) => report(refused, "refused: {why}")
-      client.Trouble(:not_served(path)) => report(failed, "can't reach a service at {path}/socket")
+      client.Trouble(:not_served(why)) => report(failed, "can't reach the desk's service: {why}")
       client.Trouble(:desk_failed) => report(failed, "the desk failed, and its log says why")
       desk.Fault(fault) => report(failed, fault.message())
       bundle.Problem(problem) => report(failed, problem.message())

@@ -252,7 +252,8 @@ fn start_service() -> HostProcess {
 
 test "the service knows an analyst by her account" with scenarios {
   with_packets(() => {
-    expect run_command("history") == failure("can't reach a service at desk/socket")
+    expect run_command("history")
+      == failure("can't reach the desk's service: ./desk/socket: refused")
     service = start_service()
     expect ok("claim --into first") == "acme-1\n"
     expect read_file("first/terms") == "acme's terms"
