@@ -96,11 +96,15 @@ spec fn strands_nothing(before: Ledger, after: Ledger) -> Bool {
 spec fn is_eligible(ledger: Ledger, name: Str, company: Str, now: Moment) -> Bool {
   ledger.analysts.get(name) is some(analyst)
     and not analyst.is_retired
-    and every entry in ledger.history {
-      entry.analyst != name
-        or not (ledger.rivals.get(company) is some(others) and others.has(entry.company))
-        or (entry.closed is some(closed) and now - closed >= ledger.period)
-    }
+    and is_clear_of_rivals(ledger, name, company, now)
+}
+
+spec fn is_clear_of_rivals(ledger: Ledger, name: Str, company: Str, now: Moment) -> Bool {
+  every entry in ledger.history {
+    entry.analyst != name
+      or not (ledger.rivals.get(company) is some(others) and others.has(entry.company))
+      or (entry.closed is some(closed) and now - closed >= ledger.period)
+  }
 }
 
 spec fn has_reviewer(ledger: Ledger, company: Str, now: Moment) -> Bool {
@@ -138,13 +142,6 @@ pub fn Ledger.are_rivals(self, company: Str, other: Str) -> Bool {
 pub fn Ledger.is_binding(self, entry: Claim, now: Moment) -> Bool {
   closed = entry.closed else return true
   now - closed < @period
-}
-
-// Returns the analyst's latest claim that bars her from this company.
-pub fn Ledger.bar(self, analyst: Str, company: Str, now: Moment) -> read Claim? {
-  @history.last_where(entry => {
-    entry.analyst == analyst and @is_binding(entry, now) and @are_rivals(company, entry.company)
-  })
 }
 
 // Returns the analysts who are eligible for this company's packets.
@@ -265,9 +262,15 @@ pub fn Ledger.check_active(self, name: Str) {
 }
 
 fn Ledger.check_not_barred(self, analyst: Str, company: Str, now: Moment) {
-  entry = @bar(analyst, company, now) else return
-  until = entry.closed.map(closed => closed + @period)
-  fail Refusal.barred(analyst, company, entry.packet, until)
+  claim succeeds == is_clear_of_rivals(self, analyst, company, now)
+
+  bars = @history.filter(entry => {
+    entry.analyst == analyst and @is_binding(entry, now) and @are_rivals(company, entry.company)
+  })
+
+  longest = bars.max_by(entry => (entry.closed is none, entry.closed else entry.opened)) else return
+  until = longest.closed.map(closed => closed + @period)
+  fail Refusal.barred(analyst, company, longest.packet, until)
 }
 
 // Gives a waiting packet to the analyst, and adds that to her history for good.
@@ -337,7 +340,7 @@ pub fn Ledger.check_may_read(self, analyst: Str, name: Str, now: Moment) {
     entry.analyst == analyst
       and entry.packet == name
       and entry.closed is none
-      and @bar(analyst, entry.company, now) is none
+      and is_clear_of_rivals(self, analyst, entry.company, now)
   })
 
   at = @find_open_claim(analyst, name)

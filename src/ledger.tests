@@ -173,3 +173,23 @@ test "an analyst can be given an account later, but never another" {
   ledger.enroll("ann", none)
   expect ledger.analyst_with_uid(1001) == "ann"
 }
+
+test "a refusal names the bar that ends last" {
+  var ledger = firm(["ann", "bob"])
+  ledger.claim_packet("ann", "acme-1", on_day(0))
+  ledger.claim_packet("ann", "initech-1", on_day(1))
+  ledger.close_claim("ann", "initech-1", :finished, on_day(2))
+  expect ledger.claim_packet("ann", "globex-1", on_day(3)) fails Refusal.barred(
+    "ann",
+    "globex",
+    "acme-1",
+    none,
+  )
+  ledger.close_claim("ann", "acme-1", :finished, on_day(10))
+  expect ledger.claim_packet("ann", "globex-1", on_day(11)) fails Refusal.barred(
+    "ann",
+    "globex",
+    "acme-1",
+    on_day(100),
+  )
+}
