@@ -13,8 +13,8 @@ import ./refusals { Refusal }
 import ./reports
 import ./service
 
-// Whatever a command saves follows from what it loaded, by the ledger's rules.
-claim before desk.save(_, saved) {
+// Every save is part of a change, and follows from what that change loaded by the ledger's rules.
+claim before desk.save(_, saved) inside desk.change {
   last desk.load returned loaded and follows_the_rules(loaded, saved)
 }
 
