@@ -3,7 +3,11 @@ stet 55 sha384:26ddffcae810c9e652173bd82c143449b901fbec22662ef3d37be99e9c436ea6b
 // All that this program may access. If its code needs more, stet check says what to add.
 limits src/main.stet
   may edit $--desk, $REVIEW_DESK, $--into
+  // The folder that add-packet copies is only read, even when it's compared with the desk's path.
   may read args
   may listen on $--desk/socket, $REVIEW_DESK/socket
   may connect to $--desk/socket, $REVIEW_DESK/socket
   only src/service may use Sockets.set_permissions
+  // Only the desk opens its own files, and only it and a delivery write any.
+  only src/desk may use io.open, io.read
+  only src/desk, src/bundle may use files except files.read
