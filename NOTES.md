@@ -23,3 +23,26 @@
 5. A claim that breaks none of these rules is granted, and a packet has one holder at a time.
 6. A new rivalry's report misses no affected claim, and no work that's left without anyone.
 7. An analyst can act only as herself, and can read only the papers that she was given.
+
+## Other rules
+- A rivalry goes both ways, doesn't extend to a rival's rivals, and can't be undone. It counts claims
+  that were made before it was declared. Declaring it again just repeats the report.
+- The period is fixed when the desk is created. A bar ends exactly when its period does.
+- If the clock has been set back, a claim's period still doesn't start before the claim did.
+- A claim counts as exposure once it's saved, even if the papers never arrive.
+- An analyst may hold any number of packets, and may claim one that she has returned.
+- A packet that already has no eligible reviewer doesn't hold up other claims.
+- A claim is affected by a rivalry if it's on either company and still bars rivals. It's a conflict
+  if its analyst has such a claim on both.
+- "Work left without anyone" covers the whole desk. It includes stuck packets, and held ones whose
+  holder is in conflict and can't be replaced.
+- A retired analyst isn't eligible for anything. She can't retire while she holds a packet, and
+  enrolling her again brings her back with her history.
+- An account belongs to one analyst for good, and an analyst has at most one.
+- Only a waiting packet can be withdrawn. A packet's name is never reused, and its stored copy is
+  never deleted.
+- A packet holds the folders and regular files that were there when it was added. A symbolic link is
+  refused, and pipes, sockets and devices are left out. Modes and times aren't kept.
+- Papers go into a new folder that only its owner can open, which appears whole or not at all.
+- Names are up to 200 of a-z, 0-9, ".", "_" and "-", and start with a letter or a digit.
+- Names aren't kept secret from enrolled analysts, since a refusal can name another waiting packet.
