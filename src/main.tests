@@ -1,4 +1,6 @@
 // These tests run the real main on a simulated machine.
+import file_details
+import sockets { Credentials, Sockets }
 import tasks
 import server/scenarios {
   CommandResult, check_all_or_nothing, check_concurrent, main_host, power_loss, read_file,
@@ -244,6 +246,53 @@ test "three analysts at once still leave one for the rival" with scenarios {
   })
 }
 
+// The tests run as root, whom no mode keeps out.
+test "even root can't use a desk that another account owns" with scenarios {
+  with_packets(() => {
+    _ = ok("claim acme-1 --for bob --into first")
+    saved = read_file(ledger_file)
+    folder: Path = if each(false, true) { "desk" } else { "desk/private" }
+    main_host().run_function(() => file_details.chown(folder, 1001, none))
+    for command in [
+      "init --period 1h",
+      "status",
+      "serve",
+      "enroll eve",
+      "add-packet acme-2 acme in/acme",
+      "history --for bob",
+      "return acme-1 --for bob",
+      "fetch acme-1 --for bob --into out",
+      "claim --for cat --into out",
+    ] {
+      expect run_command(command) == failure("only the owner of {folder.display()} can do that")
+    }
+
+    expect read_file(ledger_file) == saved and read_file("out/terms") is none
+  })
+}
+
+test "a desk isn't used if others could write its folder, or get into its private one"
+    with scenarios {
+  with_desk(() => {
+    (is_private, mode) = each(
+      (false, 0o731),
+      (false, 0o713),
+      (true, 0o740),
+      (true, 0o720),
+      (true, 0o710),
+      (true, 0o704),
+      (true, 0o702),
+      (true, 0o701),
+    )
+    folder: Path = if is_private { "desk/private" } else { "desk" }
+    main_host().run_function(() => file_details.chmod(folder, mode))
+    for command in ["status", "enroll eve"] {
+      expect run_command(command)
+        == failure("other users have too much access to {folder.display()}")
+    }
+  })
+}
+
 fn start_service() -> HostProcess {
   service = start_command("serve")
   expect becomes_true(5s, () => service.stderr().contains("serving analysts"))
@@ -278,6 +327,39 @@ test "the service refuses an account that isn't enrolled" with scenarios {
     _ = ok("enroll ann --uid 1001")
     _ = start_service()
     expect run_command(each("history", "claim --into out")) == refusal("no analyst has user ID 0")
+  })
+}
+
+// Runs a command that the service takes to come from this account.
+fn call_as(user: Int, group: Int, command: Str) -> CommandResult {
+  Sockets.peer_credentials.answer_next(:known(Credentials { process: 7, user, group }))
+  run_command(command)
+}
+
+test "a caller is known by her user ID, and not by her group or the service's own account"
+    with scenarios {
+  with_packets(() => {
+    _ = ok("enroll bob --uid 1002")
+    _ = ok("enroll cat --uid 1003")
+    _ = start_service()
+    expect call_as(1002, 1003, "claim acme-1 --into bob") == CommandResult { stdout: "acme-1\n" }
+    expect ok("status").contains("held by bob")
+    for command in ["fetch acme-1 --into out", "return acme-1", "finish acme-1"] {
+      expect call_as(1003, 1002, command) == refusal("cat doesn't hold acme-1")
+      expect call_as(1004, 1002, command) == refusal("no analyst has user ID 1004")
+    }
+
+    expect call_as(1003, 1002, "history") == CommandResult { stdout: "Claims by cat: none\n" }
+    expect read_file("out/terms") is none
+  })
+}
+
+test "a caller whom the kernel can't name gets nothing" with scenarios {
+  with_packets(() => {
+    _ = start_service()
+    Sockets.peer_credentials.answer_next(:unknown)
+    expect run_command("claim --into out").exit_code == 3
+    expect not ok("status").contains("held")
   })
 }
 
