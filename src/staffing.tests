@@ -28,6 +28,37 @@ test "an untouched analyst isn't spent on a company that already has someone" {
   expect Staffing(ledger, now).best_packet("bob") == "globex-1"
 }
 
+test "a tied analyst doesn't cover a company once she has retired or is barred from it" {
+  var ledger = firm(["ann", "bob"], ["acme-1", "acme-2", "globex-1", "initech-1"], [])
+  ledger.claim_packet("ann", "acme-1", now)
+  ledger.close_claim("ann", "acme-1", :finished, now)
+  expect Staffing(ledger, now).best_packet("bob") == "globex-1"
+
+  if each(false, true) {
+    ledger.retire("ann")
+  } else {
+    ledger.claim_packet("ann", "initech-1", now)
+    ledger.declare_rivals("acme", "initech")
+  }
+
+  expect Staffing(ledger, now).best_packet("bob") == "acme-2"
+}
+
+test "the packet whose scarcest waiting rival keeps the most reviewers comes first" {
+  var ledger = firm(
+    ["ann", "bob", "cat", "dan"],
+    ["acme-1", "globex-1", "scarce-1", "ample-1", "other-1"],
+    [("acme", "ample"), ("acme", "scarce"), ("globex", "ample"), ("scarce", "other")],
+  )
+
+  // Every packet costs some rival a reviewer, and would leave it three.
+  expect Staffing(ledger, now).best_packet("ann") == "acme-1"
+
+  // Dan is now barred from Scarce, so giving Ann Acme would leave it two.
+  ledger.claim_packet("dan", "other-1", now)
+  expect Staffing(ledger, now).best_packet("ann") == "globex-1"
+}
+
 test "a packet that costs no rival a reviewer comes before an older one that does" {
   ledger = firm(["ann", "bob"], ["acme-1", "globex-1", "initech-1"], [("acme", "globex")])
   expect Staffing(ledger, now).best_packet("ann") == "initech-1"
