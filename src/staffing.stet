@@ -111,12 +111,11 @@ Cost is Ordered
 
 fn Staffing.cost(self, analyst: Str, company: Str) -> Cost {
   pool = @pools[company]
-  is_tied = pool.tied.has(analyst)
   fewest = @fewest_left(analyst, company)
   Cost {
     strands_a_packet: fewest == 0,
-    makes_a_new_tie: not is_tied,
-    someone_tied_could_do_it: not is_tied and pool.tied.has_any(pool.eligible),
+    makes_a_new_tie: not pool.tied.has(analyst),
+    someone_tied_could_do_it: pool.tied.any(other => other != analyst and pool.eligible.has(other)),
     scarcity: -(fewest else Int.max_value()),
   }
 }

@@ -44,6 +44,15 @@ test "a tied analyst doesn't cover a company once she has retired or is barred f
   expect Staffing(ledger, now).best_packet("bob") == "acme-2"
 }
 
+test "of two companies that she's tied to, she gets the one that has nobody else" {
+  var ledger = firm(["ann", "bob"], ["acme-1", "acme-2", "acme-3", "globex-1", "globex-2"], [])
+  ledger.claim_packet("ann", "acme-1", now)
+  ledger.claim_packet("ann", "globex-1", now)
+  expect Staffing(ledger, now).best_packet("ann") == "acme-2"
+  ledger.claim_packet("bob", "acme-2", now)
+  expect Staffing(ledger, now).best_packet("ann") == "globex-2"
+}
+
 test "the packet whose scarcest waiting rival keeps the most reviewers comes first" {
   var ledger = firm(
     ["ann", "bob", "cat", "dan"],
