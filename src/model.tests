@@ -57,14 +57,20 @@ fn Model.may_claim(self, who: Person, packet: Int) -> Bool {
   })
 }
 
+// Work is without anyone if its holder can't finish it, and nobody could claim it if she gave it
+// up.
 fn Model.gap(self, packet: Int) -> Gap? {
   if @finished.has(packet) { return none }
-  if not @has_someone(packet) { return :nobody }
-  if @is_waiting(packet) and not Person.all.any(who => @may_claim(who, packet)) {
-    :stuck
-  } else {
-    none
+  var freed = copy self
+  for edit sight in freed.sights {
+    if sight.packet == packet and sight.back is none {
+      if @may_review(sight.who, packet) { return none }
+      sight.back = @today
+    }
   }
+
+  if Person.all.any(who => freed.may_claim(who, packet)) { return none }
+  if freed.has_someone(packet) { :stuck } else { :nobody }
 }
 
 type Step =

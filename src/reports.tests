@@ -33,6 +33,30 @@ test "a new rivalry lists the affected claims and the work left without anyone" 
     """
 }
 
+test "a packet whose holder is in conflict is listed if nobody may take it over" {
+  var ledger = Ledger.new(24h)
+  ledger.add_company("acme")
+  ledger.add_company("globex")
+  ledger.enroll("ann", none)
+  ledger.enroll("bob", none)
+  ledger.add_packet("acme-1", "acme")
+  ledger.add_packet("globex-1", "globex")
+  ledger.claim_packet("ann", "acme-1", start)
+  ledger.claim_packet("ann", "globex-1", start)
+  ledger.close_claim("ann", "globex-1", :returned, start)
+  ledger.declare_rivals("acme", "globex")
+
+  // Ann can't finish acme-1, and Bob would be refused it, as the last reviewer for globex-1.
+  expect gaps(ledger, start) == """
+    Work left without anyone:
+      acme-1  stuck: everyone eligible is a rival packet's last reviewer
+
+    """
+
+  ledger.enroll("cat", none)
+  expect gaps(ledger, start) == "Work left without anyone: none\n"
+}
+
 test "a claim whose bar has ended isn't affected, but stays in the history" {
   expect rivalry(merger_talks(), "acme", "globex", start + 25h) == """
     acme and globex are rivals.

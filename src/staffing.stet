@@ -1,6 +1,6 @@
 // Who could review what, and which packet an analyst should take next. This only advises: the
 // ledger checks every claim for itself.
-import ./ledger { Claim, Ledger }
+import ./ledger { Claim, Ledger, Packet }
 import ./names { Name }
 import ./refusals { Refusal }
 
@@ -66,16 +66,25 @@ pub table Gap | explanation: Str {
   stuck       | "stuck: everyone eligible is a rival packet's last reviewer"
 }
 
-// Returns the unfinished packets that nobody can take on. That includes one whose holder has been
-// barred by a new rivalry, if nobody could replace her.
+// Whether the packet is waiting, or its holder has been barred from it by a new rivalry.
+fn Staffing.needs_someone(self, packet: Packet) -> Bool {
+  match packet.stage {
+    :waiting => true
+    :held(at) => not @is_eligible(@ledger.history[at].analyst, packet.company)
+    :finished | :withdrawn => false
+  }
+}
+
+// Returns the packets that need someone, and that nobody can take on.
 pub fn Staffing.gaps(self) -> Map<Name, Gap> {
   stuck = Set.of(@pools.keys().filter(company => @is_stuck(company)))
   var gaps = Map<Name, Gap>()
   for name, packet in @ledger.packets {
-    match packet.stage {
-      :waiting | :held(_) if @reviewer_count(packet.company) == 0 => gaps[name] = :nobody
-      :waiting => if stuck.has(packet.company) { gaps[name] = :stuck }
-      :held(_) | :finished | :withdrawn => {}
+    if not @needs_someone(packet) { continue }
+    if @reviewer_count(packet.company) == 0 {
+      gaps[name] = :nobody
+    } else if stuck.has(packet.company) {
+      gaps[name] = :stuck
     }
   }
 
