@@ -73,6 +73,18 @@ test "a packet that costs no rival a reviewer comes before an older one that doe
   expect Staffing(ledger, now).best_packet("ann") == "initech-1"
 }
 
+test "a packet that she'd be granted comes before any that she'd be refused" {
+  var ledger = firm(["ann", "bob"], ["acme-1", "globex-1", "initech-1", "hooli-1", "hooli-2"], [])
+  ledger.claim_packet("bob", "initech-1", now)
+  ledger.claim_packet("bob", "hooli-1", now)
+  ledger.declare_rivals("acme", "globex")
+  ledger.declare_rivals("acme", "initech")
+  ledger.declare_rivals("globex", "initech")
+
+  // Bob covers Hooli, but Ann is the last reviewer for both Acme and Globex.
+  expect Staffing(ledger, now).best_packet("ann") == "hooli-2"
+}
+
 test "three analysts cover three rivals, in whatever order they ask" {
   var ledger = firm(
     ["ann", "bob", "cat"],
