@@ -50,7 +50,8 @@ pub spec fn follows_the_rules(before: Ledger, after: Ledger) -> Bool {
     and strands_nothing(before, after)
 }
 
-// No claim or rivalry is removed or rewritten. An open claim may be closed, but not backdated.
+// Nothing is removed or rewritten that says who has seen whose papers. An open claim may be closed,
+// but not backdated.
 spec fn forgets_nothing(before: Ledger, after: Ledger) -> Bool {
   after.period == before.period
     and after.history.size >= before.history.size
@@ -58,6 +59,34 @@ spec fn forgets_nothing(before: Ledger, after: Ledger) -> Bool {
     and (every company, others in before.rivals {
       every other in others { after.rivals.get(company) is some(kept) and kept.has(other) }
     })
+    and keeps_accounts(before, after)
+    and shares_no_account(before, after)
+    and keeps_packets(before, after)
+}
+
+// History goes by an analyst's name, so an account that moved to another name would shed it.
+spec fn keeps_accounts(before: Ledger, after: Ledger) -> Bool {
+  every name, was in before.analysts {
+    after.analysts.get(name) is some(now) and (was.uid is none or now.uid == was.uid)
+  }
+}
+
+// Nor is an account given to a second name, under which its owner would have no history.
+spec fn shares_no_account(before: Ledger, after: Ledger) -> Bool {
+  every name, analyst in after.analysts {
+    if analyst.uid is some(uid) and not has_account(before, name, uid) {
+      every other, _ in after.analysts { other == name or not has_account(after, other, uid) }
+    }
+  }
+}
+
+// Papers are stored by their packet's name, so that name has to go on meaning the same company.
+spec fn keeps_packets(before: Ledger, after: Ledger) -> Bool {
+  every name, was in before.packets {
+    after.packets.get(name) is some(now)
+      and now.company == was.company
+      and (was.stage is :waiting | :held(_) or now.stage == was.stage)
+  }
 }
 
 spec fn continues(was: Claim, now: Claim) -> Bool {
@@ -91,6 +120,10 @@ spec fn strands_nothing(before: Ledger, after: Ledger) -> Bool {
       }
     }
   }
+}
+
+pub spec fn has_account(ledger: Ledger, name: Str, uid: Int) -> Bool {
+  ledger.analysts.get(name) is some(analyst) and analyst.uid is some(own) and own == uid
 }
 
 spec fn is_eligible(ledger: Ledger, name: Str, company: Str, now: Moment) -> Bool {
@@ -192,6 +225,9 @@ fn Ledger.stranded_by(self, analyst: Name, company: Str, now: Moment) -> Name? {
 }
 
 pub fn Ledger.analyst_with_uid(self, uid: Int) -> Name? {
+  claim (result is not none) == any name, _ in @analysts { has_account(self, name, uid) }
+  claim if result is some(name) { has_account(self, name, uid) }
+
   for name, analyst in @analysts {
     if analyst.uid is some(own) and own == uid { return name }
   }
