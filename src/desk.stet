@@ -8,7 +8,7 @@ import io
 import json
 import unix { Process }
 import ./bundle
-import ./ledger { Ledger, Period }
+import ./ledger { Ledger, Period, may_read }
 import ./names { Name }
 
 // Why the desk can't be used. Each case holds a path.
@@ -91,6 +91,8 @@ pub fn change<T: Owned, E>(desk: Path, action: fn(edit Ledger, Moment) -> T fail
   answer
 }
 
+fn papers_path(desk: Path, packet: Name) -> Path { "{desk}/private/papers/{packet}" }
+
 // Stores a copy of the folder, and then puts the packet in the queue. Packing can be slow, so it
 // has a lock of its own, which also keeps the name free meanwhile.
 pub fn add_packet(desk: Path, name: Name, company: Name, folder: Path) {
@@ -103,7 +105,7 @@ pub fn add_packet(desk: Path, name: Name, company: Name, folder: Path) {
   var trial = load(desk)
   trial.add_packet(name, company)
 
-  io.save_with("{desk}/private/papers/{name}", add => bundle.pack(folder, add))
+  io.save_with(papers_path(desk, name), add => bundle.pack(folder, add))
   change(desk, (edit ledger, _) => ledger.add_packet(name, company))
 }
 
@@ -124,15 +126,22 @@ pub fn hand_out<E>(
   analyst: Name,
   choose: fn(edit Ledger, Moment) -> Name fails E,
 ) -> Papers {
+  // By the ledger that was saved, she holds the packet and is clear of its rivals.
   claim if succeeds {
-    last save(_, saved) returned _ and saved.history.any(entry => {
-      entry.analyst == analyst and entry.packet == result.packet and entry.closed is none
-    })
+    last save(_, saved) returned _
+      and any Clock.now returned now { may_read(saved, analyst, result.packet, now) }
+  }
+
+  // The file is the one that's stored under that packet's name.
+  claim if succeeds {
+    any io.open(path) returned file {
+      path == papers_path(desk, result.packet) and identical(file, result.file)
+    }
   }
 
   change(desk, (edit ledger, now) => {
     packet = choose(edit ledger, now)
     ledger.check_may_read(analyst, packet, now)
-    Papers { packet, file: io.open("{desk}/private/papers/{packet}") }
+    Papers { packet, file: io.open(papers_path(desk, packet)) }
   })
 }

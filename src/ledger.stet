@@ -140,6 +140,15 @@ spec fn is_clear_of_rivals(ledger: Ledger, name: Str, company: Str, now: Moment)
   }
 }
 
+// She holds the packet, and is clear of its company's rivals.
+pub spec fn may_read(ledger: Ledger, analyst: Str, name: Str, now: Moment) -> Bool {
+  ledger.packets.get(name) is some(packet)
+    and is_clear_of_rivals(ledger, analyst, packet.company, now)
+    and any entry in ledger.history {
+      entry.analyst == analyst and entry.packet == name and entry.closed is none
+    }
+}
+
 spec fn has_reviewer(ledger: Ledger, company: Str, now: Moment) -> Bool {
   any name, _ in ledger.analysts { is_eligible(ledger, name, company, now) }
 }
@@ -372,12 +381,7 @@ fn Ledger.find_open_claim(self, analyst: Str, name: Str) -> Size {
 
 // Refuses unless the analyst holds the packet, and no rivalry has barred her from it since.
 pub fn Ledger.check_may_read(self, analyst: Str, name: Str, now: Moment) {
-  claim succeeds == @history.any(entry => {
-    entry.analyst == analyst
-      and entry.packet == name
-      and entry.closed is none
-      and is_clear_of_rivals(self, analyst, entry.company, now)
-  })
+  claim succeeds == may_read(self, analyst, name, now)
 
   at = @find_open_claim(analyst, name)
   @check_not_barred(analyst, @history[at].company, now)
@@ -387,6 +391,7 @@ pub fn Ledger.check_may_read(self, analyst: Str, name: Str, now: Moment) {
 // again.
 pub fn Ledger.close_claim(edit self, analyst: Name, name: Name, outcome: Outcome, now: Moment) {
   claim if fails { identical(self, old self) }
+  claim if succeeds and outcome is :finished { may_read(old self, analyst, name, now) }
   claim if succeeds {
     any at, was in old @history {
       was.analyst == analyst
