@@ -31,6 +31,10 @@ pub fn Fault.message(self) -> Text {
   }
 }
 
+fn ledger_path(desk: Path) -> Path { "{desk}/private/ledger.json" }
+fn papers_path(desk: Path, packet: Name) -> Path { "{desk}/private/papers/{packet}" }
+fn lock_path(desk: Path) -> Path { "{desk}/private/" }
+
 pub fn create(desk: Path, period: Period) {
   if not io.exists(desk) {
     io.make_folders(desk)
@@ -40,9 +44,9 @@ pub fn create(desk: Path, period: Period) {
   check_folder(desk, desk, forbidden: 0o022)
   io.make_private_folders("{desk}/private")
   check_private(desk)
-  _lock = io.lock("{desk}/private/")
-  if io.exists("{desk}/private/ledger.json") { fail Fault.desk_exists(desk.display()) }
-  io.save_new("{desk}/private/ledger.json", json.encode(Ledger.new(period)))
+  _lock = io.lock(lock_path(desk))
+  if io.exists(ledger_path(desk)) { fail Fault.desk_exists(desk.display()) }
+  io.save_new(ledger_path(desk), json.encode(Ledger.new(period)))
 }
 
 // Whoever could write the desk's folder could swap the private one for an older copy. Even root is
@@ -60,7 +64,13 @@ fn check_folder(desk: Path, folder: Path, forbidden: Int) {
 
 // A ledger that's missing or damaged is never taken for an empty one, which would lift every bar.
 fn load(desk: Path) -> Ledger {
-  path: Path = "{desk}/private/ledger.json"
+  claim if succeeds {
+    any io.read(path) returned saved {
+      path == ledger_path(desk) and identical(json.decode_saved<Ledger>(saved), result)
+    }
+  }
+
+  path = ledger_path(desk)
   saved = io.read(path) catch io.Error { reason: :missing, .. } {
     fail Fault.no_desk(desk.display())
   }
@@ -69,9 +79,13 @@ fn load(desk: Path) -> Ledger {
 }
 
 fn save(desk: Path, ledger: Ledger) {
-  claim if succeeds { io.save(durable: true) returned _ }
+  claim if succeeds {
+    any io.save(path, bytes, durable) returned _ {
+      path == ledger_path(desk) and bytes == json.encode(ledger) and durable
+    }
+  }
 
-  io.save("{desk}/private/ledger.json", json.encode(ledger))
+  io.save(ledger_path(desk), json.encode(ledger))
 }
 
 // Returns the ledger for a report. It takes no lock, so decide nothing by it.
@@ -80,22 +94,39 @@ pub fn look(desk: Path) -> Ledger {
   load(desk)
 }
 
+spec fn has_taken_turn(desk: Path) -> Bool {
+  any io.lock(path, _, is_shared) returned _ { path == lock_path(desk) and not is_shared }
+}
+
 // Makes one change, while all others wait, and returns once it's durable. `action` gets the time at
 // which its turn began.
 pub fn change<T: Owned, E>(desk: Path, action: fn(edit Ledger, Moment) -> T fails E) -> T {
+  claim before load(_) { has_taken_turn(desk) }
+  claim before Clock.now { has_taken_turn(desk) }
+  claim if succeeds { save returned _ }
+
   check_private(desk)
-  _lock = io.lock("{desk}/private/")
+  _lock = io.lock(lock_path(desk))
   var ledger = load(desk)
   answer = action(edit ledger, Clock.now())
   save(desk, ledger)
   answer
 }
 
-fn papers_path(desk: Path, packet: Name) -> Path { "{desk}/private/papers/{packet}" }
-
 // Stores a copy of the folder, and then puts the packet in the queue. Packing can be slow, so it
 // has a lock of its own, which also keeps the name free meanwhile.
 pub fn add_packet(desk: Path, name: Name, company: Name, folder: Path) {
+  // A packet's papers are never replaced, and it isn't queued until they're stored.
+  claim before io.save_with(path) {
+    path == papers_path(desk, name) and last load returned ledger and not ledger.packets.has(name)
+  }
+
+  claim before save(_, saved) {
+    io.save_with returned _
+      and saved.packets.get(name) is some(packet)
+      and packet.company == company
+  }
+
   check_private(desk)
   if overlaps(desk, folder) { fail Fault.overlaps(folder.display()) }
   io.make_private_folders("{desk}/private/papers")

@@ -122,6 +122,14 @@ spec fn strands_nothing(before: Ledger, after: Ledger) -> Bool {
   }
 }
 
+// A new claim begins now, and one that's closed doesn't start its barred period before now.
+pub spec fn is_dated(before: Ledger, after: Ledger, now: Moment) -> Bool {
+  every at, entry in after.history {
+    before.history.get(at) == entry
+      or ((at < before.history.size or entry.opened == now) and (entry.closed else now) >= now)
+  }
+}
+
 pub spec fn has_account(ledger: Ledger, name: Str, uid: Int) -> Bool {
   ledger.analysts.get(name) is some(analyst) and analyst.uid is some(own) and own == uid
 }

@@ -7,16 +7,35 @@ import system
 import ./bundle
 import ./client
 import ./desk
-import ./ledger { UserId, follows_the_rules }
+import ./ledger { UserId, follows_the_rules, is_dated }
 import ./names { Name }
 import ./refusals { Refusal }
 import ./reports
 import ./service
 
 // Every save is part of a change, and follows from what that change loaded by the ledger's rules.
-claim before desk.save(_, saved) inside desk.change {
-  last desk.load returned loaded and follows_the_rules(loaded, saved)
+claim before desk.save(folder, saved) inside desk.change {
+  last desk.load(folder) returned loaded and follows_the_rules(loaded, saved)
 }
+
+// The rules are given the clock's time, which is read once the change has its turn.
+claim before desk.save(_, saved) inside desk.change {
+  last desk.load returned loaded and last Clock.now returned now and is_dated(loaded, saved, now)
+}
+
+// No command writes to the desk in another way, which would get round those rules.
+claim never uses files except [
+  files.read,
+  io.lock,
+  io.make_private_folders,
+  io.save_with,
+  desk.create,
+  desk.save,
+  bundle.create_folder,
+  bundle.unpack,
+]
+
+claim never uses io.save_with except [desk.add_packet, desk.create, desk.save]
 
 // Hands out confidential review packets, and keeps each analyst away from rival companies.
 data Options {
