@@ -1,7 +1,7 @@
 // What an analyst can ask of the desk, and how it answers.
 import json { Json }
 import ./desk { Papers }
-import ./ledger { Outcome }
+import ./ledger { Outcome, acts_only_as }
 import ./names { Name }
 import ./reports
 import ./staffing { Staffing }
@@ -14,6 +14,14 @@ pub Request is Json
 pub type Answer = text(Text) | papers(Papers)
 
 pub fn answer(folder: Path, analyst: Name, request: Request) -> Answer {
+  // Whatever she asks, only her own claims change, and she's shown only her own papers and history.
+  claim before desk.save(_, saved) {
+    last desk.load returned loaded and acts_only_as(analyst, loaded, saved)
+  }
+
+  claim before desk.hand_out(_, reader, _) { reader == analyst }
+  claim before reports.history(_, reader, _) { reader == analyst }
+
   match request {
     :claim_packet(wanted) => :papers(desk.hand_out(folder, analyst, (edit ledger, now) => {
       packet = wanted else Staffing(ledger, now).best_packet(analyst)

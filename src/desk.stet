@@ -31,6 +31,7 @@ pub fn Fault.message(self) -> Text {
   }
 }
 
+fn private_path(desk: Path) -> Path { "{desk}/private" }
 fn ledger_path(desk: Path) -> Path { "{desk}/private/ledger.json" }
 fn papers_path(desk: Path, packet: Name) -> Path { "{desk}/private/papers/{packet}" }
 fn lock_path(desk: Path) -> Path { "{desk}/private/" }
@@ -42,7 +43,7 @@ pub fn create(desk: Path, period: Period) {
   }
 
   check_folder(desk, desk, forbidden: 0o022)
-  io.make_private_folders("{desk}/private")
+  io.make_private_folders(private_path(desk))
   check_private(desk)
   _lock = io.lock(lock_path(desk))
   if io.exists(ledger_path(desk)) { fail Fault.desk_exists(desk.display()) }
@@ -52,8 +53,19 @@ pub fn create(desk: Path, period: Period) {
 // Whoever could write the desk's folder could swap the private one for an older copy. Even root is
 // refused on another's desk, since its owner couldn't read the files that root would leave.
 fn check_private(desk: Path) {
+  claim if succeeds {
+    was_found_ours(desk, 0o022) and was_found_ours(private_path(desk), 0o077)
+  }
+
   check_folder(desk, desk, forbidden: 0o022)
-  check_folder(desk, "{desk}/private", forbidden: 0o077)
+  check_folder(desk, private_path(desk), forbidden: 0o077)
+}
+
+// The folder belonged to this process's account, and had none of the forbidden modes.
+spec fn was_found_ours(folder: Path, forbidden: u16) -> Bool {
+  any file_details.metadata(path) returned some(found) {
+    path == folder and Process.user returned found.user and (found.mode & forbidden) == 0
+  }
 }
 
 fn check_folder(desk: Path, folder: Path, forbidden: Int) {
@@ -141,7 +153,7 @@ pub fn add_packet(desk: Path, name: Name, company: Name, folder: Path) {
 }
 
 fn overlaps(desk: Path, folder: Path) -> Bool {
-  io.is_within(desk, folder) or io.is_within(folder, "{desk}/private")
+  io.is_within(desk, folder) or io.is_within(folder, private_path(desk))
 }
 
 // A packet's bundle. Only `hand_out` makes one.

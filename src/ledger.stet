@@ -130,6 +130,19 @@ pub spec fn is_dated(before: Ledger, after: Ledger, now: Moment) -> Bool {
   }
 }
 
+// Only this analyst's claims are added or closed, and nothing that's the officer's to set changes.
+pub spec fn acts_only_as(analyst: Str, before: Ledger, after: Ledger) -> Bool {
+  identical(after.analysts, before.analysts)
+    and identical(after.rivals, before.rivals)
+    and (every at, entry in after.history {
+      entry.analyst == analyst or before.history.get(at) == entry
+    })
+    and (every name, packet in after.packets {
+      before.packets.get(name) == packet
+        or any entry in after.history { entry.analyst == analyst and entry.packet == name }
+    })
+}
+
 pub spec fn has_account(ledger: Ledger, name: Str, uid: Int) -> Bool {
   ledger.analysts.get(name) is some(analyst) and analyst.uid is some(own) and own == uid
 }

@@ -23,6 +23,11 @@ claim before desk.save(_, saved) inside desk.change {
   last desk.load returned loaded and last Clock.now returned now and is_dated(loaded, saved, now)
 }
 
+// Each use of the ledger first checks whose desk it is.
+claim before desk.load(folder) inside desk.look, desk.change, desk.add_packet {
+  desk.check_private(folder) returned _
+}
+
 // No command writes to the desk in another way, which would get round those rules.
 claim never uses files except [
   files.read,

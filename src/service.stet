@@ -12,6 +12,7 @@ import server/listener { Connection, EndReason }
 import ./bundle
 import ./counter { Answer, Request }
 import ./desk
+import ./ledger { has_account }
 import ./names { Name }
 import ./refusals { Refusal }
 
@@ -45,6 +46,15 @@ pub fn serve(folder: Path) {
 }
 
 fn handle(folder: Path, edit connection: Connection) {
+  // The request is made as the analyst whose account the kernel named, and in no other way.
+  claim before counter.answer(_, analyst, _) {
+    any Sockets.peer_credentials returned :known(caller) {
+      last desk.look returned ledger and has_account(ledger, analyst, caller.user)
+    }
+  }
+
+  claim never uses files except [desk.look, counter.answer, io.File.read_with]
+
   :known(caller) = Sockets.peer_credentials(connection.socket) else fail EndReason.aborted
   line = connection.read_line(max_request_bytes)
   request = json.decode<Request>(line) catch _ {
