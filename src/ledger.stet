@@ -147,7 +147,7 @@ pub spec fn has_account(ledger: Ledger, name: Str, uid: Int) -> Bool {
   ledger.analysts.get(name) is some(analyst) and analyst.uid is some(own) and own == uid
 }
 
-spec fn is_eligible(ledger: Ledger, name: Str, company: Str, now: Moment) -> Bool {
+pub spec fn is_eligible(ledger: Ledger, name: Str, company: Str, now: Moment) -> Bool {
   ledger.analysts.get(name) is some(analyst)
     and not analyst.is_retired
     and is_clear_of_rivals(ledger, name, company, now)
@@ -170,25 +170,30 @@ pub spec fn may_read(ledger: Ledger, analyst: Str, name: Str, now: Moment) -> Bo
     }
 }
 
-spec fn has_reviewer(ledger: Ledger, company: Str, now: Moment) -> Bool {
+pub spec fn has_reviewer(ledger: Ledger, company: Str, now: Moment) -> Bool {
   any name, _ in ledger.analysts { is_eligible(ledger, name, company, now) }
 }
 
-spec fn is_only_one_eligible(ledger: Ledger, name: Str, company: Str, now: Moment) -> Bool {
+pub spec fn is_only_one_eligible(ledger: Ledger, name: Str, company: Str, now: Moment) -> Bool {
   is_eligible(ledger, name, company, now) and every other, _ in ledger.analysts {
     other == name or not is_eligible(ledger, other, company, now)
   }
 }
 
-spec fn has_waiting(ledger: Ledger, company: Str) -> Bool {
+pub spec fn has_waiting(ledger: Ledger, company: Str) -> Bool {
   any _, packet in ledger.packets { packet.stage is :waiting and packet.company == company }
 }
 
 // She's the last eligible reviewer of a waiting packet that belongs to one of the company's rivals.
-spec fn is_needed_by_rival(ledger: Ledger, name: Str, company: Str, now: Moment) -> Bool {
+pub spec fn is_needed_by_rival(ledger: Ledger, name: Str, company: Str, now: Moment) -> Bool {
   ledger.rivals.get(company) is some(others) and any rival in others {
     has_waiting(ledger, rival) and is_only_one_eligible(ledger, name, rival, now)
   }
+}
+
+// She'd be granted a waiting packet of this company's.
+pub spec fn may_take(ledger: Ledger, name: Str, company: Str, now: Moment) -> Bool {
+  is_eligible(ledger, name, company, now) and not is_needed_by_rival(ledger, name, company, now)
 }
 
 pub Ledger is Json { is_saved = true }
@@ -344,8 +349,7 @@ pub fn Ledger.claim_packet(edit self, analyst: Name, name: Name, now: Moment) {
   claim succeeds
     == ((old @packets).get(name) is some(packet)
       and packet.stage is :waiting
-      and is_eligible(old self, analyst, packet.company, now)
-      and not is_needed_by_rival(old self, analyst, packet.company, now))
+      and may_take(old self, analyst, packet.company, now))
 
   claim if fails { identical(self, old self) }
   claim if succeeds {

@@ -1,54 +1,167 @@
 // Who could review what, and which packet an analyst should take next. This only advises: the
 // ledger checks every claim for itself.
-import ./ledger { Claim, Ledger, Packet }
+import ./ledger {
+  Claim, Ledger, Packet, has_reviewer, has_waiting, is_eligible, is_needed_by_rival,
+  is_only_one_eligible, may_take,
+}
 import ./names { Name }
 import ./refusals { Refusal }
 
 // The people around one company. `tied` have a binding claim on it, and `eligible` may take its
 // packets.
-data Pool { tied: Set<Name> = Set(), eligible: Set<Name> = Set(), has_waiting: Bool = false }
+data Pool { tied: Set<Name>, eligible: Set<Name>, has_waiting: Bool }
 
 // The ledger at one moment, indexed so that no question has to go through the history again.
-pub type Staffing { ledger: read Ledger, now: Moment, pools: Map<Name, Pool> }
+pub type Staffing {
+  pub readonly ledger: read Ledger,
+  pub readonly now: Moment,
+  pools: Map<Name, Pool>,
+}
+  claim every company, _ in @ledger.rivals { @pools.has(company) }
+  claim every company, pool in @pools { is_accurate(pool, @ledger, company, @now) }
+
+spec fn is_accurate(pool: Pool, ledger: Ledger, company: Str, now: Moment) -> Bool {
+  (every name: Name { pool.tied.has(name) == is_tied(ledger, name, company, now) })
+    and (every name: Name {
+      pool.eligible.has(name) == is_eligible(ledger, name, company, now)
+    })
+    and pool.has_waiting == has_waiting(ledger, company)
+}
+
+spec fn still_binds(ledger: Ledger, entry: Claim, now: Moment) -> Bool {
+  not (entry.closed is some(closed) and now - closed >= ledger.period)
+}
+
+spec fn is_tied(ledger: Ledger, name: Str, company: Str, now: Moment) -> Bool {
+  any entry in ledger.history {
+    entry.analyst == name and entry.company == company and still_binds(ledger, entry, now)
+  }
+}
 
 pub fn Staffing.new(ledger: Ledger, now: Moment) -> Staffing {
+  claim identical(result.ledger, ledger) and result.now == now
+
+  ties = ties_by_company(ledger, now)
+  waiting = waiting_companies(ledger)
   var pools = Map<Name, Pool>()
-  for company, _ in ledger.rivals { pools[company] = Pool {} }
-  for entry in ledger.history {
-    if ledger.is_binding(entry, now) { _ = pools[entry.company].tied.add(entry.analyst) }
-  }
-
-  for _, packet in ledger.packets {
-    if packet.stage is :waiting { pools[packet.company].has_waiting = true }
-  }
-
   for company, rivals in ledger.rivals {
-    var barred = Set<Name>()
-    for rival in rivals { barred.add_all(pools[rival].tied) }
-    for name, analyst in ledger.analysts {
-      if not analyst.is_retired and not barred.has(name) { _ = pools[company].eligible.add(name) }
+    invariant every done, _ in ledger.rivals { _rest.has(done) or pools.has(done) }
+    invariant every done, pool in pools { is_accurate(pool, ledger, done, now) }
+
+    eligible = active_except(ledger, tied_to_any(ties, rivals))
+    prove every name: Name {
+      eligible.has(name) == is_eligible(ledger, name, company, now)
     }
+
+    pools[company] = Pool { tied: ties[company], eligible, has_waiting: waiting.has(company) }
   }
 
   Staffing { ledger, now, pools }
 }
 
-pub fn Staffing.reviewer_count(self, company: Str) -> Int { @pools[company].eligible.size }
+fn ties_by_company(ledger: Ledger, now: Moment) -> Map<Name, Set<Name>> {
+  claim every company, _ in ledger.rivals {
+    result.get(company) is some(tied)
+      and every name: Name { tied.has(name) == is_tied(ledger, name, company, now) }
+  }
 
-pub fn Staffing.is_eligible(self, analyst: Str, company: Str) -> Bool {
+  var ties = Map<Name, Set<Name>>()
+  for company, _ in ledger.rivals { ties[company] = Set() }
+  for at, entry in ledger.history {
+    invariant every company, _ in ledger.rivals { ties.has(company) }
+    invariant every company, tied in ties {
+      every name: Name {
+        tied.has(name) == any i in 0..at {
+          ledger.history[i].analyst == name
+            and ledger.history[i].company == company
+            and still_binds(ledger, ledger.history[i], now)
+        }
+      }
+    }
+
+    if ledger.is_binding(entry, now) { _ = ties[entry.company].add(entry.analyst) }
+  }
+
+  ties
+}
+
+fn tied_to_any(ties: Map<Name, Set<Name>>, companies: Set<Name>) -> Set<Name> {
+  claim every name: Name {
+    result.has(name)
+      == any company in companies { ties.get(company) is some(tied) and tied.has(name) }
+  }
+
+  var found = Set<Name>()
+  for company in companies { found.add_all(ties[company]) }
+  found
+}
+
+fn waiting_companies(ledger: Ledger) -> Set<Name> {
+  claim every company: Name { result.has(company) == has_waiting(ledger, company) }
+
+  var companies = Set<Name>()
+  for _, packet in ledger.packets {
+    if packet.stage is :waiting { _ = companies.add(packet.company) }
+  }
+
+  companies
+}
+
+fn active_except(ledger: Ledger, barred: Set<Name>) -> Set<Name> {
+  claim every name: Name {
+    result.has(name)
+      == (ledger.analysts.get(name) is some(analyst)
+        and not analyst.is_retired
+        and not barred.has(name))
+  }
+
+  var active = Set<Name>()
+  for name, analyst in ledger.analysts {
+    if not analyst.is_retired and not barred.has(name) { _ = active.add(name) }
+  }
+
+  active
+}
+
+pub fn Staffing.reviewer_count(self, company: Str) -> Int {
+  claim (result > 0) == has_reviewer(@ledger, company, @now)
+
+  @pools[company].eligible.size
+}
+
+pub fn Staffing.is_eligible(self, analyst: Name, company: Str) -> Bool {
+  claim result == is_eligible(@ledger, analyst, company, @now)
+
   @pools[company].eligible.has(analyst)
+}
+
+// The reviewers that a company's waiting packets would have without her. It's none if nothing is
+// waiting, or she isn't one of them.
+fn Staffing.left_without(self, analyst: Name, company: Str) -> Size? {
+  claim (result == 0)
+    == (has_waiting(@ledger, company) and is_only_one_eligible(@ledger, analyst, company, @now))
+
+  pool = @pools[company]
+  if pool.has_waiting and pool.eligible.has(analyst) { pool.eligible.size - 1 } else { none }
 }
 
 // The fewest reviewers left for any waiting packet that would lose the analyst if she took on this
 // company. It's none if no packet would lose her.
-fn Staffing.fewest_left(self, analyst: Str, company: Str) -> Int? {
+fn Staffing.fewest_left(self, analyst: Name, company: Str) -> Int? {
+  claim (result == 0) == is_needed_by_rival(@ledger, analyst, company, @now)
+
   var fewest: Int? = none
-  for rival in @ledger.rivals[company] {
-    pool = @pools[rival]
-    if pool.has_waiting and pool.eligible.has(analyst) {
-      left = pool.eligible.size - 1
-      fewest = min(fewest else left, left)
+  rivals = @ledger.rivals[company]
+  for rival in rivals {
+    invariant (fewest else 0) >= 0
+    invariant (fewest == 0) == any done in rivals {
+      not _rest.has(done)
+        and has_waiting(@ledger, done)
+        and is_only_one_eligible(@ledger, analyst, done, @now)
     }
+
+    left = @left_without(analyst, rival) else continue
+    fewest = min(fewest else left, left)
   }
 
   fewest
@@ -56,8 +169,23 @@ fn Staffing.fewest_left(self, analyst: Str, company: Str) -> Int? {
 
 // Whether everyone who is eligible for this company is some rival packet's last reviewer.
 fn Staffing.is_stuck(self, company: Str) -> Bool {
+  claim result == (has_reviewer(@ledger, company, @now) and not has_taker(@ledger, company, @now))
+
   eligible = @pools[company].eligible
   not eligible.is_empty() and eligible.all(analyst => @fewest_left(analyst, company) == 0)
+}
+
+// The ledger would grant somebody a waiting packet of this company's.
+spec fn has_taker(ledger: Ledger, company: Str, now: Moment) -> Bool {
+  any name, _ in ledger.analysts { may_take(ledger, name, company, now) }
+}
+
+spec fn is_left_without_anyone(ledger: Ledger, packet: Packet, now: Moment) -> Bool {
+  not has_taker(ledger, packet.company, now)
+    and (packet.stage is :waiting
+      or (packet.stage is :held(at)
+        and ledger.history.get(at) is some(entry)
+        and not is_eligible(ledger, entry.analyst, packet.company, now)))
 }
 
 // Why a packet can't get a reviewer.
@@ -77,9 +205,27 @@ fn Staffing.needs_someone(self, packet: Packet) -> Bool {
 
 // Returns the packets that need someone, and that nobody can take on.
 pub fn Staffing.gaps(self) -> Map<Name, Gap> {
+  claim every name, packet in @ledger.packets {
+    result.has(name) == is_left_without_anyone(@ledger, packet, @now)
+  }
+
+  claim every name, gap in result {
+    @ledger.packets.get(name) is some(packet)
+      and (gap is :stuck) == has_reviewer(@ledger, packet.company, @now)
+  }
+
   stuck = Set.of(@pools.keys().filter(company => @is_stuck(company)))
+  prove every company, _ in @ledger.rivals {
+    stuck.has(company)
+      == (has_reviewer(@ledger, company, @now) and not has_taker(@ledger, company, @now))
+  }
+
   var gaps = Map<Name, Gap>()
   for name, packet in @ledger.packets {
+    invariant every done, other in @ledger.packets {
+      gaps.has(done) == (not _rest.has(done) and is_left_without_anyone(@ledger, other, @now))
+    }
+
     if not @needs_someone(packet) { continue }
     if @reviewer_count(packet.company) == 0 {
       gaps[name] = :nobody
@@ -96,6 +242,15 @@ pub data Affected { entry: Claim, rival: Name, is_conflict: Bool }
 
 // Returns the binding claims on either of two rivals, oldest first.
 pub fn Staffing.affected_claims(self, first: Name, second: Name) -> List<Affected> {
+  claim result.map(found => found.entry) == @ledger.history.filter(entry => {
+    (entry.company == first or entry.company == second) and still_binds(@ledger, entry, @now)
+  })
+
+  claim every found in result {
+    found.rival == (if found.entry.company == first { second } else { first })
+      and found.is_conflict == is_tied(@ledger, found.entry.analyst, found.rival, @now)
+  }
+
   var affected = List<Affected>()
   for entry in @ledger.history {
     if (entry.company == first or entry.company == second) and @ledger.is_binding(entry, @now) {
@@ -118,7 +273,7 @@ data Cost {
 
 Cost is Ordered
 
-fn Staffing.cost(self, analyst: Str, company: Str) -> Cost {
+fn Staffing.cost(self, analyst: Name, company: Str) -> Cost {
   pool = @pools[company]
   fewest = @fewest_left(analyst, company)
   Cost {
