@@ -25,6 +25,7 @@ spec fn is_accurate(pool: Pool, ledger: Ledger, company: Str, now: Moment) -> Bo
     and (every name: Name {
       pool.eligible.has(name) == is_eligible(ledger, name, company, now)
     })
+    and pool.eligible.size == head_count(ledger, company, now)
     and pool.has_waiting == has_waiting(ledger, company)
 }
 
@@ -36,6 +37,10 @@ spec fn is_tied(ledger: Ledger, name: Str, company: Str, now: Moment) -> Bool {
   any entry in ledger.history {
     entry.analyst == name and entry.company == company and still_binds(ledger, entry, now)
   }
+}
+
+spec fn head_count(ledger: Ledger, company: Str, now: Moment) -> Int {
+  ledger.analysts.entry_list().count(entry => is_eligible(ledger, entry.key, company, now))
 }
 
 pub fn Staffing.new(ledger: Ledger, now: Moment) -> Staffing {
@@ -53,6 +58,7 @@ pub fn Staffing.new(ledger: Ledger, now: Moment) -> Staffing {
       eligible.has(name) == is_eligible(ledger, name, company, now)
     }
 
+    prove eligible.size == head_count(ledger, company, now)
     pools[company] = Pool { tied: ties[company], eligible, has_waiting: waiting.has(company) }
   }
 
@@ -115,6 +121,9 @@ fn active_except(ledger: Ledger, barred: Set<Name>) -> Set<Name> {
         and not barred.has(name))
   }
 
+  claim result.size == ledger.analysts.entry_list()
+    .count(entry => not entry.value.is_retired and not barred.has(entry.key))
+
   var active = Set<Name>()
   for name, analyst in ledger.analysts {
     if not analyst.is_retired and not barred.has(name) { _ = active.add(name) }
@@ -124,6 +133,7 @@ fn active_except(ledger: Ledger, barred: Set<Name>) -> Set<Name> {
 }
 
 pub fn Staffing.reviewer_count(self, company: Str) -> Int {
+  claim result == head_count(@ledger, company, @now)
   claim (result > 0) == has_reviewer(@ledger, company, @now)
 
   @pools[company].eligible.size
@@ -135,25 +145,59 @@ pub fn Staffing.is_eligible(self, analyst: Name, company: Str) -> Bool {
   @pools[company].eligible.has(analyst)
 }
 
+// She's one of the reviewers for a waiting packet of this company's.
+spec fn is_wanted(ledger: Ledger, name: Str, company: Str, now: Moment) -> Bool {
+  has_waiting(ledger, company) and is_eligible(ledger, name, company, now)
+}
+
 // The reviewers that a company's waiting packets would have without her. It's none if nothing is
 // waiting, or she isn't one of them.
 fn Staffing.left_without(self, analyst: Name, company: Str) -> Size? {
   claim (result == 0)
     == (has_waiting(@ledger, company) and is_only_one_eligible(@ledger, analyst, company, @now))
+  claim (result is not none) == is_wanted(@ledger, analyst, company, @now)
+  claim if result is some(left) { left == head_count(@ledger, company, @now) - 1 }
 
   pool = @pools[company]
   if pool.has_waiting and pool.eligible.has(analyst) { pool.eligible.size - 1 } else { none }
+}
+
+spec fn is_fewest_left(fewest: Int?, ledger: Ledger, name: Str, company: Str, now: Moment) -> Bool {
+  ledger.rivals.get(company) is some(rivals)
+    and (every rival in rivals {
+      if is_wanted(ledger, name, rival, now) {
+        fewest is some(left) and left < head_count(ledger, rival, now)
+      }
+    })
+    and (fewest is none or any rival in rivals {
+      is_wanted(ledger, name, rival, now)
+        and fewest is some(left)
+        and left == head_count(ledger, rival, now) - 1
+    })
 }
 
 // The fewest reviewers left for any waiting packet that would lose the analyst if she took on this
 // company. It's none if no packet would lose her.
 fn Staffing.fewest_left(self, analyst: Name, company: Str) -> Int? {
   claim (result == 0) == is_needed_by_rival(@ledger, analyst, company, @now)
+  claim is_fewest_left(result, @ledger, analyst, company, @now)
 
   var fewest: Int? = none
   rivals = @ledger.rivals[company]
   for rival in rivals {
     invariant (fewest else 0) >= 0
+    invariant every done in rivals {
+      if not _rest.has(done) and is_wanted(@ledger, analyst, done, @now) {
+        fewest is some(left) and left < head_count(@ledger, done, @now)
+      }
+    }
+
+    invariant fewest is none or any done in rivals {
+      is_wanted(@ledger, analyst, done, @now)
+        and fewest is some(left)
+        and left == head_count(@ledger, done, @now) - 1
+    }
+
     invariant (fewest == 0) == any done in rivals {
       not _rest.has(done)
         and has_waiting(@ledger, done)
@@ -273,7 +317,77 @@ data Cost {
 
 Cost is Ordered
 
+// Another analyst is tied to the company, and is eligible for it.
+spec fn is_covered(ledger: Ledger, name: Str, company: Str, now: Moment) -> Bool {
+  any other, _ in ledger.analysts {
+    other != name
+      and is_tied(ledger, other, company, now)
+      and is_eligible(ledger, other, company, now)
+  }
+}
+
+// Her taking `second` would leave some waiting rival fewer reviewers than `first` would leave any.
+spec fn leaves_more(ledger: Ledger, name: Str, first: Str, second: Str, now: Moment) -> Bool {
+  ledger.rivals.get(first) is some(of_first)
+    and ledger.rivals.get(second) is some(of_second)
+    and any scarce in of_second {
+      is_wanted(ledger, name, scarce, now) and every rival in of_first {
+        not is_wanted(ledger, name, rival, now)
+          or head_count(ledger, rival, now) > head_count(ledger, scarce, now)
+      }
+    }
+}
+
+// README.md's order of preference, between two companies that she's eligible for.
+spec fn is_preferred(ledger: Ledger, name: Str, first: Str, second: Str, now: Moment) -> Bool {
+  opaque
+  if may_take(ledger, name, first, now) != may_take(ledger, name, second, now) {
+    may_take(ledger, name, first, now)
+  } else if is_tied(ledger, name, first, now) != is_tied(ledger, name, second, now) {
+    is_tied(ledger, name, first, now)
+  } else if is_covered(ledger, name, first, now) != is_covered(ledger, name, second, now) {
+    is_covered(ledger, name, second, now)
+  } else {
+    leaves_more(ledger, name, first, second, now)
+  }
+}
+
+spec fn is_cost(cost: Cost, ledger: Ledger, name: Str, company: Str, now: Moment) -> Bool {
+  opaque
+  cost.strands_a_packet == is_needed_by_rival(ledger, name, company, now)
+    and cost.makes_a_new_tie != is_tied(ledger, name, company, now)
+    and cost.someone_tied_could_do_it == is_covered(ledger, name, company, now)
+    and cost.scarcity >= -Int.max_value()
+    and is_fewest_left(
+      if cost.scarcity == -Int.max_value() { none } else { -cost.scarcity },
+      ledger,
+      name,
+      company,
+      now,
+    )
+}
+
+proof fn cheaper_is_preferred(
+  ledger: Ledger,
+  name: Name,
+  first: Name,
+  second: Name,
+  a: Cost,
+  b: Cost,
+  now: Moment,
+) {
+  require is_eligible(ledger, name, first, now) and is_eligible(ledger, name, second, now)
+  require is_cost(a, ledger, name, first, now) and is_cost(b, ledger, name, second, now)
+  claim (a < b) == is_preferred(ledger, name, first, second, now)
+
+  prove (a.scarcity < b.scarcity) == leaves_more(ledger, name, first, second, now)
+
+  unfold is_preferred(ledger, name, first, second, now)
+}
+
 fn Staffing.cost(self, analyst: Name, company: Str) -> Cost {
+  claim is_cost(result, @ledger, analyst, company, @now)
+
   pool = @pools[company]
   fewest = @fewest_left(analyst, company)
   Cost {
@@ -284,19 +398,72 @@ fn Staffing.cost(self, analyst: Name, company: Str) -> Cost {
   }
 }
 
-// Returns the cheapest waiting packet that the analyst is eligible for, and the oldest of equals.
-// If every one would strand another, it still returns one, so that the ledger's refusal says why.
-pub fn Staffing.best_packet(self, analyst: Name) -> Name {
-  @ledger.check_active(analyst)
-  var seen = Set<Name>(), candidates = List<(Name, Cost)>()
-  for name, packet in @ledger.packets {
-    if packet.stage is :waiting
-        and seen.add(packet.company)
-        and @is_eligible(analyst, packet.company) {
-      candidates.push((name, @cost(analyst, packet.company)))
+spec fn is_on_offer(ledger: Ledger, name: Str, packet: Packet, now: Moment) -> Bool {
+  packet.stage is :waiting and is_eligible(ledger, name, packet.company, now)
+}
+
+data Offer { packet: Name, company: Name, cost: Cost }
+
+spec fn is_sound(offer: Offer, ledger: Ledger, name: Str, now: Moment) -> Bool {
+  ledger.packets.get(offer.packet) is some(packet)
+    and packet.company == offer.company
+    and is_on_offer(ledger, name, packet, now)
+    and is_cost(offer.cost, ledger, name, offer.company, now)
+}
+
+// Returns the oldest waiting packet of each company that the analyst is eligible for, oldest first.
+fn Staffing.offers(self, analyst: Name) -> List<Offer> {
+  claim every offer in result { is_sound(offer, @ledger, analyst, @now) }
+  claim every _, packet in @ledger.packets {
+    if is_on_offer(@ledger, analyst, packet, @now) {
+      any offer in result { offer.company == packet.company }
     }
   }
 
-  (best, _) = candidates.min_by(((_, cost)) => cost) else fail Refusal.nothing_to_claim(analyst)
-  best
+  var seen = Set<Name>(), offers = List<Offer>()
+  for name, packet in @ledger.packets {
+    invariant every offer in offers { is_sound(offer, @ledger, analyst, @now) }
+    invariant every done, other in @ledger.packets {
+      _rest.has(done) or other.stage is not :waiting or seen.has(other.company)
+    }
+
+    invariant every company in seen {
+      if is_eligible(@ledger, analyst, company, @now) {
+        any offer in offers { offer.company == company }
+      }
+    }
+
+    company = packet.company
+    if packet.stage is :waiting and seen.add(company) and @is_eligible(analyst, company) {
+      offers.push(Offer { packet: name, company, cost: @cost(analyst, company) })
+    }
+  }
+
+  offers
+}
+
+// Returns the cheapest waiting packet that the analyst is eligible for, and the oldest of equals.
+// If every one would strand another, it still returns one, so that the ledger's refusal says why.
+pub fn Staffing.best_packet(self, analyst: Name) -> Name {
+  claim succeeds == any _, packet in @ledger.packets { is_on_offer(@ledger, analyst, packet, @now) }
+  claim if succeeds {
+    @ledger.packets.get(result) is some(chosen)
+      and is_on_offer(@ledger, analyst, chosen, @now)
+      and every _, other in @ledger.packets {
+        if is_on_offer(@ledger, analyst, other, @now) {
+          not is_preferred(@ledger, analyst, other.company, chosen.company, @now)
+        }
+      }
+  }
+
+  @ledger.check_active(analyst)
+  offers = @offers(analyst)
+  best = offers.min_by(offer => offer.cost) else fail Refusal.nothing_to_claim(analyst)
+  prove every offer in offers {
+    not is_preferred(@ledger, analyst, offer.company, best.company, @now)
+  } by {
+    cheaper_is_preferred(@ledger, analyst, offer.company, best.company, offer.cost, best.cost, @now)
+  }
+
+  best.packet
 }
