@@ -379,21 +379,26 @@ proof fn cheaper_is_preferred(
   require is_eligible(ledger, name, first, now) and is_eligible(ledger, name, second, now)
   require is_cost(a, ledger, name, first, now) and is_cost(b, ledger, name, second, now)
   claim (a < b) == is_preferred(ledger, name, first, second, now)
+}
 
-  prove (a.scarcity < b.scarcity) == leaves_more(ledger, name, first, second, now)
+fn Staffing.has_other_tied(self, analyst: Name, company: Str) -> Bool {
+  claim result == is_covered(@ledger, analyst, company, @now)
 
-  unfold is_preferred(ledger, name, first, second, now)
+  pool = @pools[company]
+  pool.tied.any(other => other != analyst and pool.eligible.has(other))
 }
 
 fn Staffing.cost(self, analyst: Name, company: Str) -> Cost {
   claim is_cost(result, @ledger, analyst, company, @now)
 
-  pool = @pools[company]
   fewest = @fewest_left(analyst, company)
+
+  // No head count is so large that it could be taken for none.
+  prove fewest != Int.max_value()
   Cost {
     strands_a_packet: fewest == 0,
-    makes_a_new_tie: not pool.tied.has(analyst),
-    someone_tied_could_do_it: pool.tied.any(other => other != analyst and pool.eligible.has(other)),
+    makes_a_new_tie: not @pools[company].tied.has(analyst),
+    someone_tied_could_do_it: @has_other_tied(analyst, company),
     scarcity: -(fewest else Int.max_value()),
   }
 }
