@@ -165,9 +165,13 @@ spec fn is_clear_of_rivals(ledger: Ledger, name: Str, company: Str, now: Moment)
 pub spec fn may_read(ledger: Ledger, analyst: Str, name: Str, now: Moment) -> Bool {
   ledger.packets.get(name) is some(packet)
     and is_clear_of_rivals(ledger, analyst, packet.company, now)
-    and any entry in ledger.history {
-      entry.analyst == analyst and entry.packet == name and entry.closed is none
-    }
+    and is_holder(ledger, analyst, name)
+}
+
+spec fn is_holder(ledger: Ledger, analyst: Str, name: Str) -> Bool {
+  any entry in ledger.history {
+    entry.analyst == analyst and entry.packet == name and entry.closed is none
+  }
 }
 
 pub spec fn has_reviewer(ledger: Ledger, company: Str, now: Moment) -> Bool {
@@ -416,7 +420,16 @@ pub fn Ledger.check_may_read(self, analyst: Str, name: Str, now: Moment) {
 // again.
 pub fn Ledger.close_claim(edit self, analyst: Name, name: Name, outcome: Outcome, now: Moment) {
   claim if fails { identical(self, old self) }
-  claim if succeeds and outcome is :finished { may_read(old self, analyst, name, now) }
+  claim succeeds == match outcome {
+    :returned => is_holder(old self, analyst, name)
+    :finished => may_read(old self, analyst, name, now)
+  }
+
+  claim if succeeds {
+    @packets.get(name) is some(packet)
+      and packet.stage == if outcome is :returned { Stage.waiting } else { Stage.finished }
+  }
+
   claim if succeeds {
     any at, was in old @history {
       was.analyst == analyst

@@ -164,6 +164,88 @@ test "an analyst gets her papers, and a rival's only a period after she returns 
   })
 }
 
+test "a returned packet waits again, and a finished one doesn't" with scenarios {
+  with_packets(() => {
+    _ = ok("claim acme-1 --for bob --into first")
+    _ = ok("return acme-1 --for bob")
+    _ = ok("claim acme-1 --for cat --into second")
+    _ = ok("finish acme-1 --for cat")
+    expect run_command("claim acme-1 --for bob --into third")
+      == refusal("acme-1 isn't waiting for a reviewer")
+  })
+}
+
+test "packets with long, similar names keep their own papers" with scenarios {
+  with_desk(() => {
+    stem = "deal.".repeat(39)
+    _ = ok("add-packet {stem}0000a acme in/acme")
+    _ = ok("add-packet {stem}0000b globex in/globex")
+    _ = ok("claim {stem}0000a --for bob --into out")
+    expect read_file("out/terms") == "acme's terms"
+  })
+}
+
+// Ann has just finished packets of both companies, which aren't yet rivals. Globex has another.
+fn with_past_work(scene: fn()) {
+  with_machine(() => {
+    for command in [
+      "init --period 400d",
+      "add-company acme",
+      "add-company globex",
+      "enroll ann",
+      "add-packet acme-1 acme in/acme",
+      "add-packet globex-1 globex in/globex",
+      "claim acme-1 --for ann --into a",
+      "finish acme-1 --for ann",
+      "claim globex-1 --for ann --into b",
+      "finish globex-1 --for ann",
+      "add-packet globex-2 globex in/globex",
+    ] {
+      _ = ok(command)
+    }
+
+    scene()
+  })
+}
+
+test "a new rivalry's report, and every other, counts a claim until its period ends"
+    with scenarios {
+  with_past_work(() => {
+    wait(24h * 400 - 1m)
+    report = ok("rivals acme globex")
+    expect report.count("CONFLICT") == 2
+    expect report.ends_with("Work left without anyone:\n  globex-2  nobody is eligible\n")
+    expect ok("rivals acme globex") == report
+    expect ok("status").ends_with("globex-2  nobody is eligible\n")
+    expect ok("history --for ann").count("bars rivals until") == 2
+    expect run_command("claim --for ann --into c")
+      == refusal("no packet that ann may review is waiting")
+
+    wait(1m)
+    expect ok("rivals acme globex")
+      == "acme and globex are rivals.\nAffected claims: none\nWork left without anyone: none\n"
+    expect ok("status").ends_with("Work left without anyone: none\n")
+    expect ok("history --for ann").count("bar ended") == 2
+    expect ok("claim --for ann --into c") == "globex-2\n"
+  })
+}
+
+test "a retirement lists the work that it leaves without anyone" with scenarios {
+  with_past_work(() => {
+    expect ok("retire ann") == "Work left without anyone:\n  globex-2  nobody is eligible\n"
+  })
+}
+
+test "an analyst's history has nobody else's claims" with scenarios {
+  with_packets(() => {
+    other = each("bo", "bobby")
+    _ = ok("enroll {other}")
+    _ = ok("claim acme-1 --for {other} --into out")
+    expect ok("history --for bob") == "Claims by bob: none\n"
+    expect run_command("history --for eve") == refusal("there is no analyst named eve")
+  })
+}
+
 test "a claim that would use up the last reviewer is refused" with scenarios {
   with_packets(() => {
     _ = ok("retire ann")
@@ -370,6 +452,15 @@ test "the service keeps its failures' details from analysts, and carries on" wit
     expect run_command("claim --into out") == failure("the desk failed, and its log says why")
     expect service.stderr().contains("papers/acme-1")
     expect ok("claim globex-1 --into out") == "globex-1\n"
+  })
+}
+
+test "the service doesn't quote a damaged ledger to an analyst" with scenarios {
+  with_packets(() => {
+    service = start_service()
+    write_file(ledger_file, "[]")
+    expect run_command("history") == failure("the desk failed, and its log says why")
+    expect service.stderr().contains("is damaged")
   })
 }
 
