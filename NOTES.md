@@ -35,7 +35,11 @@
 - A claim is affected by a rivalry if it's on either company and still bars rivals. It's a conflict
   if its analyst has such a claim on both.
 - "Work left without anyone" covers the whole desk. It includes stuck packets, and held ones whose
-  holder is in conflict and can't be replaced.
+  holder is in conflict and can't be replaced, because nobody is eligible or because everyone who is
+  eligible is a rival packet's last reviewer.
+- Each step in the choice of packet breaks the ties that the one before leaves. So step 2 also
+  chooses among the companies that an analyst is already tied to.
+- Only the account that owns a desk can use its files. Even root is refused on another's desk.
 - A retired analyst isn't eligible for anything. She can't retire while she holds a packet, and
   enrolling her again brings her back with her history.
 - An account belongs to one analyst for good, and an analyst has at most one.

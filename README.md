@@ -63,24 +63,48 @@ The exit code is 0 for done, 1 for refused, 2 for a mistake in the command line 
   never while she holds one.
 - No claim or rivalry is removed, and the period doesn't change. The only edit to a claim is to
   close it, at a time no earlier than it began.
+- No analyst is removed. An account stays with its analyst, and isn't given to a second one.
+- No packet is removed or changes company, and one that's finished or withdrawn stays so.
+- A new claim is dated by the clock, as read after the lock was taken. A return or a finish is dated
+  no earlier than that.
 - Each waiting packet that had an eligible reviewer before a claim still has one after it.
 - A packet has at most one holder.
 
-It's also proved that the ledger grants a claim on a waiting packet to any active analyst unless it
-would break the first or third rule. And the desk releases a packet's papers only once it has durably
-saved a ledger in which that analyst holds the packet.
+**Proved,** of papers and accounts:
+- The desk releases papers only once it has durably saved a ledger in which that analyst holds the
+  packet and is clear of its company's rivals. The file that it opens is the one at that packet's
+  path. That no two packets share a path, and that the files then arrive, is only tested.
+- The service acts as the analyst whose user ID the kernel gave. Her request changes nobody else's
+  claims, and no analyst or rivalry. That her `history` prints only her own claims is only tested.
 
-**Only tested:**
-- That commands take turns, by a lock, and that the ledger reads back as it was saved. The tests race
-  simulated and real processes, and simulate kills, power cuts and a failing disk.
-- That the rules are given the right time and the right analyst, and that the right files arrive.
-- That an analyst whom a new rivalry bars can't fetch or finish the packet.
-- The choice of packet, a rivalry's affected claims and the work left without anyone, against
-  examples and an independent model.
-- A desk with 100,000 claims, 2,000 companies and 500 analysts. Each command took under half a second.
+**Proved,** of the answers that the commands use. Passing them the right ledger and time, and
+printing them, is only tested.
+- An active analyst is granted a waiting packet unless she's barred from it, or is a waiting rival
+  packet's last reviewer. A holder can always return her packet, and can finish it unless she's barred.
+- A rivalry's affected claims are exactly those on either company that still bar rivals. One is a
+  conflict exactly when its analyst is tied to both.
+- The work left without anyone is exactly the packets that are waiting or have a barred holder, and
+  that no analyst would be granted.
+- The choice of packet is one that would be granted if there is any, and no other comes before it by
+  steps 1 to 3. Step 4 is only tested.
+
+These cover commands that run to their end, and trust Stet's libraries and the kernel.
+
+**Also only tested:**
+- That the lock is held until the save, so that commands take turns, and that the ledger reads back
+  as it was saved. The tests race simulated and real processes, and simulate kills, power cuts and a
+  failing disk.
+- That `init` keeps the period that it's given and never replaces a desk, and that nobody retires
+  while she holds a packet.
+- That each command does what its name says, by examples. The ledger, the choice and the rivalry
+  report are also compared with an independent model, on six companies and up to five analysts.
+- A desk with 100,000 claims, 2,000 companies and 500 analysts. Each command took about half a second
+  or less.
 
 **Checked at run time:** the desk's owner and modes, and that the ledger is consistent when it's read.
+It's proved that the owner and modes are checked before each use of the ledger.
 
-**Not covered:** The tests run under one account. They check modes and unknown user IDs, but no
-second user has tried to get in. Root, the officer and the machine's clock are trusted, and restoring
-an old copy of the desk forgets the claims since. Papers that have been delivered can't be taken back.
+**Not covered:** The tests run under one real account. Other callers and owners are only simulated,
+so no second user has tried to get in. Root, the officer and the machine's clock are trusted, and
+restoring an old copy of the desk forgets the claims since. Papers that have been delivered can't be
+taken back.
