@@ -105,6 +105,22 @@ test "three analysts cover three rivals, in whatever order they ask" {
   expect ledger.packets.all((_, packet) => packet.stage is :held(_))
 }
 
+test "the choice doesn't leave two rivals stuck with one reviewer, if another packet wouldn't" {
+  var ledger = firm(
+    ["ann", "bob"],
+    ["acme-1", "hooli-1", "globex-1", "initech-1"],
+    [("acme", "globex"), ("globex", "initech"), ("initech", "hooli")],
+  )
+
+  // Giving Ann both Acme and Hooli would leave Globex and Initech to Bob, who could take neither.
+  turns: List<Name> = ["ann", "ann", "bob", "bob"]
+  for analyst in turns {
+    ledger.claim_packet(analyst, Staffing(ledger, now).best_packet(analyst), now)
+  }
+
+  expect ledger.history.map(entry => entry.packet) == ["acme-1", "initech-1", "hooli-1", "globex-1"]
+}
+
 test "rival packets that share one last reviewer are stuck" {
   var ledger = firm(["ann"], ["acme-1", "globex-1"], [("acme", "globex")])
   expect Staffing(ledger, now).is_stuck(each("acme", "globex"))
