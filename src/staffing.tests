@@ -1,3 +1,5 @@
+import random
+
 const now = Moment.epoch()
 
 // A packet's company is the part of its name before the dash.
@@ -119,6 +121,45 @@ test "the choice doesn't leave two rivals stuck with one reviewer, if another pa
   }
 
   expect ledger.history.map(entry => entry.packet) == ["acme-1", "initech-1", "hooli-1", "globex-1"]
+}
+
+// Four to seven companies, a third of whose pairs are rivals, and too few analysts for comfort.
+fn draw_firm(edit rng: random.Rng) -> Ledger {
+  var ledger = Ledger.new(24h)
+  for analyst in 0..rng.between(2, 3) { ledger.enroll("a{analyst}", none) }
+  size = rng.between(4, 7)
+  for company in 0..size {
+    ledger.add_company("c{company}")
+    for other in 0..company {
+      if rng.below(3) == 0 { ledger.declare_rivals("c{company}", "c{other}") }
+    }
+  }
+
+  for packet in 0..2 * size { ledger.add_packet("p{packet}", "c{rng.below(size)}") }
+  ledger
+}
+
+// Tries the claim on a copy. It's harmless if it's granted, and `status` would list no new packet
+// as left without anyone.
+fn is_harmless_on_trial(ledger: Ledger, analyst: Name, packet: Name) -> Bool {
+  var after = copy ledger
+  after.claim_packet(analyst, packet, now) catch _ { return false }
+  listed = Staffing(ledger, now).gaps()
+  Staffing(after, now).gaps().all((name, _) => listed.has(name))
+}
+
+test "the choice leaves no more work without anyone, unless every claim would" (seed: u64) {
+  var rng = random.new(seed), ledger = draw_firm(edit rng)
+  for _ in 0..20 {
+    // A late rivalry can put a holder in conflict, and then her packet needs someone too.
+    if rng.below(8) == 0 { ledger.declare_rivals("c0", "c{rng.between(1, 3)}") }
+
+    analyst: Name = "a{rng.below(ledger.analysts.size)}"
+    chosen = Staffing(ledger, now).best_packet(analyst) catch :nothing_to_claim(_) { continue }
+    expect is_harmless_on_trial(ledger, analyst, chosen)
+      == ledger.packets.any((packet, _) => is_harmless_on_trial(ledger, analyst, packet))
+    ledger.claim_packet(analyst, chosen, now) catch :last_reviewer(_, _) {}
+  }
 }
 
 test "rival packets that share one last reviewer are stuck" {
