@@ -8,8 +8,9 @@
    then forbids both claims. The program keeps to it, and `status` calls such packets stuck. The
    officer has to enroll someone, withdraw a packet, or wait for a bar to end.
 3. **Is "enough untouched people" more than one?** Only the loss of a packet's last eligible
-   reviewer is refused. The program's own choice tries to leave more, but an analyst who names a
-   packet may leave two rival packets with one reviewer between them, as in question 2.
+   reviewer is refused. So a claim may leave two rival packets with one reviewer between them, as in
+   question 2. The program's own choice does that only if every packet open to her would, but an
+   analyst who names a packet can do it freely. Refusing such claims would sometimes leave her idle.
 4. **Does a new rivalry take packets back?** No. An analyst who turns out to be tied to both
    companies keeps her claims, but can't fetch or finish them while she's barred. She or the officer
    can return them.
@@ -37,8 +38,8 @@
 - "Work left without anyone" covers the whole desk. It includes stuck packets, and held ones whose
   holder is in conflict and can't be replaced, because nobody is eligible or because everyone who is
   eligible is a rival packet's last reviewer.
-- Each step in the choice of packet breaks the ties that the one before leaves. So step 2 also
-  chooses among the companies that an analyst is already tied to.
+- Each step in the choice of packet breaks the ties that the one before leaves. So step 3 also
+  chooses among the companies that an analyst is already tied to. Step 1 looks one claim ahead.
 - Only the account that owns a desk can use its files. Even root is refused on another's desk.
 - A retired analyst isn't eligible for anything. She can't retire while she holds a packet, and
   enrolling her again brings her back with her history.

@@ -50,10 +50,11 @@ REVIEW_DESK, and the kernel tells the service whose account is calling.
 If a claim is interrupted, look in `history` before you claim again, since it may have been granted.
 
 A claim that names no packet gets one that isn't refused, in this order of preference:
-1. A company that the analyst is already tied to, by a claim that still bars its rivals.
-2. A company that has no other eligible analyst tied to it.
-3. The one that leaves the most reviewers for the scarcest waiting rival.
-4. The oldest packet.
+1. One that adds nothing to the work left without anyone, as `status` lists it.
+2. A company that the analyst is already tied to, by a claim that still bars its rivals.
+3. A company that has no other eligible analyst tied to it.
+4. The one that leaves the most reviewers for the scarcest waiting rival.
+5. The oldest packet.
 
 The exit code is 0 for done, 1 for refused, 2 for a mistake in the command line and 3 for a failure.
 
@@ -86,7 +87,8 @@ printing them, is only tested.
 - The work left without anyone is exactly the packets that are waiting or have a barred holder, and
   that no analyst would be granted.
 - The choice of packet is one that would be granted if there is any, and no other comes before it by
-  steps 1 to 3. Step 4 is only tested.
+  steps 1 to 4. Step 1 goes by a forecast of the claim's effect. That the forecast matches what
+  `status` then lists is only tested, and so is step 5.
 
 These cover commands that run to their end, and trust Stet's libraries and the kernel.
 

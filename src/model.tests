@@ -83,6 +83,28 @@ fn Model.fewest_left(self, who: Person, packet: Int) -> Int {
   poorer.map(other => after.reviewer_count(other)).min() else Int.max_value()
 }
 
+// A firm's packets fare alike, so looking ahead for just one of them keeps the model fast enough.
+fn Model.oldest_of_each_firm(self, is_wanted: fn(Int) -> Bool) -> List<Int> {
+  Firm.all
+    .filter_map(
+      firm => @packets().find_where(packet => @firms[packet] == firm and is_wanted(packet))
+    )
+    .sorted()
+}
+
+fn Model.needs_someone(self, packet: Int) -> Bool {
+  not @ended.has(packet) and not @sights.any(sight => {
+    sight.packet == packet and sight.back is none and @may_review(sight.who, packet)
+  })
+}
+
+fn Model.leaves_work_without_anyone(self, who: Person, packet: Int) -> Bool {
+  after = @after_claim(who, packet)
+  after
+    .oldest_of_each_firm(other => after.needs_someone(other))
+    .any(other => after.gap(other) is not none and @gap(other) is none)
+}
+
 // Narrows the packets to those that pass the test, unless none does.
 fn prefer(edit packets: List<Int>, is_better: fn(Int) -> Bool) {
   if packets.any(is_better) { packets.retain(is_better) }
@@ -90,7 +112,8 @@ fn prefer(edit packets: List<Int>, is_better: fn(Int) -> Bool) {
 
 // Goes through README.md's order of preference, a step at a time.
 fn Model.choice(self, who: Person) -> Int? {
-  var packets = @packets().filter(packet => @may_claim(who, packet))
+  var packets = @oldest_of_each_firm(packet => @may_claim(who, packet))
+  prefer(edit packets, packet => not @leaves_work_without_anyone(who, packet))
   prefer(edit packets, packet => @has_seen(who, @firms[packet]))
   prefer(edit packets, packet => not @staff.any(other => {
     other != who and @has_seen(other, @firms[packet]) and @may_review(other, packet)
@@ -103,13 +126,10 @@ fn Model.choice(self, who: Person) -> Int? {
 // Work is without anyone if its holder can't finish it, and nobody could claim it if she gave it
 // up.
 fn Model.gap(self, packet: Int) -> Gap? {
-  if @ended.has(packet) { return none }
+  if not @needs_someone(packet) { return none }
   var freed = copy self
   for edit sight in freed.sights {
-    if sight.packet == packet and sight.back is none {
-      if @may_review(sight.who, packet) { return none }
-      sight.back = @today
-    }
+    if sight.packet == packet and sight.back is none { sight.back = @today }
   }
 
   if Person.all.any(who => freed.may_claim(who, packet)) { return none }

@@ -224,12 +224,15 @@ spec fn has_taker(ledger: Ledger, company: Str, now: Moment) -> Bool {
   any name, _ in ledger.analysts { may_take(ledger, name, company, now) }
 }
 
+spec fn is_unstaffed(ledger: Ledger, packet: Packet, now: Moment) -> Bool {
+  packet.stage is :waiting
+    or (packet.stage is :held(at)
+      and ledger.history.get(at) is some(entry)
+      and not is_eligible(ledger, entry.analyst, packet.company, now))
+}
+
 spec fn is_left_without_anyone(ledger: Ledger, packet: Packet, now: Moment) -> Bool {
-  not has_taker(ledger, packet.company, now)
-    and (packet.stage is :waiting
-      or (packet.stage is :held(at)
-        and ledger.history.get(at) is some(entry)
-        and not is_eligible(ledger, entry.analyst, packet.company, now)))
+  is_unstaffed(ledger, packet, now) and not has_taker(ledger, packet.company, now)
 }
 
 // Why a packet can't get a reviewer.
@@ -279,6 +282,139 @@ pub fn Staffing.gaps(self) -> Map<Name, Gap> {
   }
 
   gaps
+}
+
+// A tie that a claim would make, which would cost its analyst her place in the rivals' pools.
+data Tie { analyst: Name, company: Name }
+
+fn Tie.bars(self, ledger: Ledger, name: Str, company: Str) -> Bool {
+  name == @analyst and ledger.are_rivals(@company, company)
+}
+
+spec fn stays_eligible(ledger: Ledger, tie: Tie, name: Str, company: Str, now: Moment) -> Bool {
+  is_eligible(ledger, name, company, now)
+    and not (name == tie.analyst and ledger.are_rivals(tie.company, company))
+}
+
+spec fn becomes_last(ledger: Ledger, tie: Tie, name: Str, company: Str, now: Moment) -> Bool {
+  has_waiting(ledger, company)
+    and stays_eligible(ledger, tie, name, company, now)
+    and every other, _ in ledger.analysts {
+      other == name or not stays_eligible(ledger, tie, other, company, now)
+    }
+}
+
+// What `may_take` would say once the tie was made.
+spec fn may_still_take(ledger: Ledger, tie: Tie, name: Str, company: Str, now: Moment) -> Bool {
+  opaque
+  stays_eligible(ledger, tie, name, company, now)
+    and ledger.rivals.get(company) is some(rivals)
+    and every rival in rivals { not becomes_last(ledger, tie, name, rival, now) }
+}
+
+spec fn keeps_taker(ledger: Ledger, tie: Tie, company: Str, now: Moment) -> Bool {
+  any name, _ in ledger.analysts { may_still_take(ledger, tie, name, company, now) }
+}
+
+// The claim would be granted, and would add nothing to the work left without anyone.
+spec fn is_harmless(ledger: Ledger, tie: Tie, now: Moment) -> Bool {
+  may_take(ledger, tie.analyst, tie.company, now) and every _, packet in ledger.packets {
+    if is_unstaffed(ledger, packet, now) and has_taker(ledger, packet.company, now) {
+      keeps_taker(ledger, tie, packet.company, now)
+    }
+  }
+}
+
+fn Staffing.becomes_last(self, tie: Tie, name: Name, company: Str) -> Bool {
+  claim result == becomes_last(@ledger, tie, name, company, @now)
+
+  pool = @pools[company]
+  pool.has_waiting
+    and pool.eligible.has(name)
+    and not tie.bars(@ledger, name, company)
+    and pool.eligible.all(other => other == name or tie.bars(@ledger, other, company))
+}
+
+fn Staffing.may_still_take(self, tie: Tie, name: Name, company: Str) -> Bool {
+  claim result == may_still_take(@ledger, tie, name, company, @now)
+
+  @is_eligible(name, company)
+    and not tie.bars(@ledger, name, company)
+    and @ledger.rivals[company].all(rival => not @becomes_last(tie, name, rival))
+}
+
+// Whether somebody would be granted this company's packets now, and nobody after the tie.
+fn Staffing.loses_last_taker(self, tie: Tie, company: Str) -> Bool {
+  claim result
+    == (has_taker(@ledger, company, @now) and not keeps_taker(@ledger, tie, company, @now))
+
+  for name, _ in @ledger.analysts {
+    if @may_still_take(tie, name, company) { return false }
+  }
+
+  @reviewer_count(company) > 0 and not @is_stuck(company)
+}
+
+// A tie can only affect the rivals, who lose a reviewer, and their own rivals, whose reviewers may
+// then be needed.
+fn Staffing.within_reach(self, company: Str) -> Set<Name> {
+  claim @ledger.rivals.get(company) is some(rivals) and every rival in rivals {
+    result.has(rival) and @ledger.rivals.get(rival) is some(further) and result.has_all(further)
+  }
+
+  rivals = @ledger.rivals[company]
+  var near = copy rivals
+  for rival in rivals { near.add_all(@ledger.rivals[rival]) }
+  near
+}
+
+proof fn keeps_distant_taker(ledger: Ledger, tie: Tie, company: Name, now: Moment) {
+  require ledger.rivals.get(company) is some(rivals)
+    and not ledger.are_rivals(tie.company, company)
+    and every rival in rivals { not ledger.are_rivals(tie.company, rival) }
+  claim if has_taker(ledger, company, now) { keeps_taker(ledger, tie, company, now) }
+
+  prove every name, _ in ledger.analysts {
+    if may_take(ledger, name, company, now) { may_still_take(ledger, tie, name, company, now) }
+  }
+}
+
+spec fn lists_needy(needy: Set<Name>, ledger: Ledger, now: Moment) -> Bool {
+  every company: Name {
+    needy.has(company) == any _, packet in ledger.packets {
+      packet.company == company and is_unstaffed(ledger, packet, now)
+    }
+  }
+}
+
+// Returns the companies that have a packet which needs someone.
+fn Staffing.needy_companies(self) -> Set<Name> {
+  claim lists_needy(result, @ledger, @now)
+
+  var needy = Set<Name>()
+  for _, packet in @ledger.packets {
+    if @needs_someone(packet) { _ = needy.add(packet.company) }
+  }
+
+  needy
+}
+
+fn Staffing.is_harmless(self, tie: Tie, needy: Set<Name>) -> Bool {
+  proved require lists_needy(needy, @ledger, @now)
+  claim result == is_harmless(@ledger, tie, @now)
+
+  near = @within_reach(tie.company)
+  prove every company, _ in @ledger.rivals {
+    if not near.has(company) and has_taker(@ledger, company, @now) {
+      keeps_taker(@ledger, tie, company, @now)
+    }
+  } by {
+    keeps_distant_taker(@ledger, tie, company, @now)
+  }
+
+  @is_eligible(tie.analyst, tie.company)
+    and @fewest_left(tie.analyst, tie.company) != 0
+    and not near.any(company => needy.has(company) and @loses_last_taker(tie, company))
 }
 
 // A claim that bars its analyst from `rival`. It's a conflict if she's tied to that company too.
@@ -338,7 +474,7 @@ spec fn leaves_more(ledger: Ledger, name: Str, first: Str, second: Str, now: Mom
     }
 }
 
-// README.md's order of preference, between two companies that she's eligible for.
+// Steps 2 to 4 of README.md's order, between two companies that she's eligible for.
 spec fn is_preferred(ledger: Ledger, name: Str, first: Str, second: Str, now: Moment) -> Bool {
   opaque
   if may_take(ledger, name, first, now) != may_take(ledger, name, second, now) {
@@ -447,8 +583,19 @@ fn Staffing.offers(self, analyst: Name) -> List<Offer> {
   offers
 }
 
-// Returns the cheapest waiting packet that the analyst is eligible for, and the oldest of equals.
-// If every one would strand another, it still returns one, so that the ledger's refusal says why.
+// The first company's packet comes before the second's in README.md's order, short of their age.
+spec fn comes_first(ledger: Ledger, name: Name, first: Name, second: Name, now: Moment) -> Bool {
+  is_first_harmless = is_harmless(ledger, Tie { analyst: name, company: first }, now)
+  if is_first_harmless != is_harmless(ledger, Tie { analyst: name, company: second }, now) {
+    is_first_harmless
+  } else {
+    is_preferred(ledger, name, first, second, now)
+  }
+}
+
+// Returns the cheapest harmless packet, or else the cheapest that the analyst is eligible for, and
+// the oldest of equals. If every one would strand another, it still returns one, so that the
+// ledger's refusal says why.
 pub fn Staffing.best_packet(self, analyst: Name) -> Name {
   claim succeeds == any _, packet in @ledger.packets { is_on_offer(@ledger, analyst, packet, @now) }
   claim if succeeds {
@@ -456,16 +603,21 @@ pub fn Staffing.best_packet(self, analyst: Name) -> Name {
       and is_on_offer(@ledger, analyst, chosen, @now)
       and every _, other in @ledger.packets {
         if is_on_offer(@ledger, analyst, other, @now) {
-          not is_preferred(@ledger, analyst, other.company, chosen.company, @now)
+          not comes_first(@ledger, analyst, other.company, chosen.company, @now)
         }
       }
   }
 
   @ledger.check_active(analyst)
-  offers = @offers(analyst)
-  best = offers.min_by(offer => offer.cost) else fail Refusal.nothing_to_claim(analyst)
+
+  // Looking for harm is slow, so it's not part of the cost. Usually the first offer passes.
+  offers = @offers(analyst).sorted_by(offer => offer.cost)
+  needy = @needy_companies()
+  best = offers.first_where(offer => @is_harmless(Tie { analyst, company: offer.company }, needy))
+    else offers.first()
+    else fail Refusal.nothing_to_claim(analyst)
   prove every offer in offers {
-    not is_preferred(@ledger, analyst, offer.company, best.company, @now)
+    not comes_first(@ledger, analyst, offer.company, best.company, @now)
   } by {
     cheaper_is_preferred(@ledger, analyst, offer.company, best.company, offer.cost, best.cost, @now)
   }
