@@ -368,15 +368,12 @@ fn Staffing.within_reach(self, company: Str) -> Set<Name> {
   near
 }
 
+// A company keeps its takers if the tie bars nobody from it, or from any of its rivals.
 proof fn keeps_distant_taker(ledger: Ledger, tie: Tie, company: Name, now: Moment) {
   require ledger.rivals.get(company) is some(rivals)
     and not ledger.are_rivals(tie.company, company)
     and every rival in rivals { not ledger.are_rivals(tie.company, rival) }
   claim if has_taker(ledger, company, now) { keeps_taker(ledger, tie, company, now) }
-
-  prove every name, _ in ledger.analysts {
-    if may_take(ledger, name, company, now) { may_still_take(ledger, tie, name, company, now) }
-  }
 }
 
 spec fn lists_needy(needy: Set<Name>, ledger: Ledger, now: Moment) -> Bool {
