@@ -267,6 +267,16 @@ test "a folder that can't be made, or papers that are missing, cost no exposure"
   })
 }
 
+test "a desk that has lost its ledger says so, and isn't started afresh" with scenarios {
+  with_packets(() => {
+    _ = ok("claim acme-1 --for bob --into first")
+    remove_file(ledger_file)
+    expect run_command(each("init --period 90d", "status", "enroll eve"))
+      == failure("{ledger_file} is damaged: it's missing, though the desk has papers")
+    expect read_file(ledger_file) is none
+  })
+}
+
 // Whether any of a company's papers have left the desk, even into an unfinished folder.
 fn has_left_the_desk(company: Str) -> Bool {
   main_host().edit_disk(disk => disk.files.any((path, contents) => {
