@@ -4,7 +4,8 @@ import sockets { Credentials, Sockets }
 import tasks
 import server/scenarios {
   CommandResult, check_all_or_nothing, check_concurrent, main_host, power_loss, read_file,
-  remove_file, run_command, HostProcess, becomes_true, start_command, wait, write_file,
+  read_file_bytes, remove_file, run_command, HostProcess, becomes_true, start_command, wait,
+  write_file,
 }
 
 const ledger_file = "desk/private/ledger.json"
@@ -282,6 +283,40 @@ fn has_left_the_desk(company: Str) -> Bool {
   main_host().edit_disk(disk => disk.files.any((path, contents) => {
     not path.starts_with("in/") and not path.starts_with("desk/") and contents.starts_with(company)
   }))
+}
+
+// An officer who finds the desk broken may well run her whole setup again.
+test "whatever file is lost or cut short, setting up again lifts no bar and replaces no papers"
+    with scenarios {
+  with_packets(() => {
+    _ = ok("claim acme-1 --for bob --into first")
+    files =
+      main_host().edit_disk(disk => disk.files.keys().filter(path => path.starts_with("desk/")))
+    file = each(files)
+    whole = read_file_bytes(file) else panic("it was listed")
+    match each(none, 0, whole.size / 2, whole.size - 1) {
+      none => remove_file(file)
+      some(size) => write_file(file, whole[..size])
+    }
+
+    write_file("in/acme/terms", "a later draft")
+    for command in [
+      "init --period 90d",
+      "add-company acme",
+      "add-company globex",
+      "rivals acme globex",
+      "enroll bob",
+      "enroll cat",
+      "add-packet acme-1 acme in/acme",
+      "add-packet globex-1 globex in/globex",
+      "claim globex-1 --for bob --into second",
+    ] {
+      _ = run_command(command)
+    }
+
+    expect not has_left_the_desk("globex")
+    expect not (read_file("desk/private/papers/acme-1") else "").contains("a later draft")
+  })
 }
 
 test "whatever fails, papers that left the desk are on the record" with scenarios {
