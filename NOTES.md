@@ -41,6 +41,8 @@
 - Each step in the choice of packet breaks the ties that the one before leaves. So step 3 also
   chooses among the companies that an analyst is already tied to. Step 1 looks one claim ahead.
 - Only the account that owns a desk can use its files. Even root is refused on another's desk.
+- A desk that has papers but no ledger is damaged, and even `init` fails on it. The officer has to
+  restore the ledger, or move the desk away to start with no history.
 - A retired analyst isn't eligible for anything. She can't retire while she holds a packet, and
   enrolling her again brings her back with her history.
 - An account belongs to one analyst for good, and an analyst has at most one.

@@ -33,6 +33,7 @@ pub fn Fault.message(self) -> Text {
 
 fn private_path(desk: Path) -> Path { "{desk}/private" }
 fn ledger_path(desk: Path) -> Path { "{desk}/private/ledger.json" }
+fn papers_folder(desk: Path) -> Path { "{desk}/private/papers" }
 fn papers_path(desk: Path, packet: Name) -> Path { "{desk}/private/papers/{packet}" }
 fn lock_path(desk: Path) -> Path { "{desk}/private/" }
 
@@ -47,6 +48,7 @@ pub fn create(desk: Path, period: Period) {
   check_private(desk)
   _lock = io.lock(lock_path(desk))
   if io.exists(ledger_path(desk)) { fail Fault.desk_exists(desk.display()) }
+  check_never_used(desk)
   io.save_new(ledger_path(desk), json.encode(Ledger.new(period)))
 }
 
@@ -84,10 +86,20 @@ fn load(desk: Path) -> Ledger {
 
   path = ledger_path(desk)
   saved = io.read(path) catch io.Error { reason: :missing, .. } {
+    check_never_used(desk)
     fail Fault.no_desk(desk.display())
   }
 
   json.decode_saved<Ledger>(saved) catch e { fail Fault.damaged(path.display(), "{e}") }
+}
+
+// For a desk that has no ledger. Papers are only stored once there is one, so they show that it was
+// lost, along with any claims on them.
+fn check_never_used(desk: Path) {
+  stored = io.list_names(papers_folder(desk)) catch io.Error { reason: :missing, .. } { return }
+  if not stored.is_empty() {
+    fail Fault.damaged(ledger_path(desk).display(), "it's missing, though the desk has papers")
+  }
 }
 
 fn save(desk: Path, ledger: Ledger) {
@@ -141,7 +153,7 @@ pub fn add_packet(desk: Path, name: Name, company: Name, folder: Path) {
 
   check_private(desk)
   if overlaps(desk, folder) { fail Fault.overlaps(folder.display()) }
-  io.make_private_folders("{desk}/private/papers")
+  io.make_private_folders(papers_folder(desk))
   _lock = io.lock("{desk}/private/papers/")
 
   // Trying it first keeps an existing packet's papers from being overwritten.
