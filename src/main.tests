@@ -93,6 +93,29 @@ test "a desk is created whole or not at all" with scenarios {
   with_machine(() => check_all_or_nothing("init --period 90d", reads: ["status"]))
 }
 
+fn set_umask(mask: Int) { main_host().edit_disk(disk => disk.default_umask = mask) }
+
+// Whoever can write the folder above a desk can swap it for another, and one that analysts can't
+// enter keeps them from the socket.
+test "init doesn't make the folders above a desk, whose modes the umask would choose"
+    with scenarios {
+  with_machine(() => {
+    set_umask(each(0o000, 0o077))
+    expect run_command("--desk firm/desk init --period 90d").exit_code == 3
+    expect main_host().run_function(() => file_details.metadata("firm", follow: false)) is none
+  })
+}
+
+test "whatever the umask, and wherever init is killed, it leaves nothing that others can write"
+    with scenarios {
+  with_machine(() => {
+    set_umask(each(0o000, 0o002))
+    _ = simulate(only: [:crash], () => run_command("init --period 90d"))
+    found = main_host().run_function(() => file_details.metadata("desk", follow: false))
+    expect ((found?.mode else 0) & 0o022) == 0
+  })
+}
+
 test "two changes at once are both kept" with scenarios {
   with_desk(() => check_concurrent("enroll dan", "add-company initech", reads: ["status"]))
 }
