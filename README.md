@@ -6,8 +6,9 @@ analyst has seen, bars her from that company's rivals, and keeps someone free fo
 Build it with `stet build`, which writes tmp/main, and put that on your PATH as `reviewdesk`.
 
 ## The officer
-Whoever creates a desk is its officer, and no other account can open its files. Put it in a folder
-that only the officer or root can write.
+Whoever creates a desk is its officer, and no other account can open its files. Put it in an existing
+folder that analysts can enter, and that only the officer or root can write. The same goes for the
+folders above that one. The program doesn't check those.
 
     export REVIEW_DESK=$PWD/desk
     mkdir acme globex; echo terms > acme/terms; echo terms > globex/terms

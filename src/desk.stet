@@ -39,7 +39,8 @@ fn lock_path(desk: Path) -> Path { "{desk}/private/" }
 
 pub fn create(desk: Path, period: Period) {
   if not io.exists(desk) {
-    io.make_folders(desk)
+    // Another `init` may get there first. The chmod gives back what a strict umask takes away.
+    file_details.make_folder(desk, 0o711) catch io.Error { reason: :exists, .. } {}
     file_details.chmod(desk, 0o711)
   }
 

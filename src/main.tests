@@ -116,6 +116,10 @@ test "whatever the umask, and wherever init is killed, it leaves nothing that ot
   })
 }
 
+test "of two inits at once, one makes the desk" with scenarios {
+  with_machine(() => check_concurrent("init --period 90d", "init --period 1h", reads: ["status"]))
+}
+
 test "two changes at once are both kept" with scenarios {
   with_desk(() => check_concurrent("enroll dan", "add-company initech", reads: ["status"]))
 }
