@@ -96,3 +96,12 @@ with service() as second:
     assert filecmp.cmp(f"papers/{SCAN}", f"again/{SCAN}", shallow=False)
     second.terminate()
     assert second.wait(30) == 0
+
+# A desk that's reached through a link is the same desk, and its papers still can't be packed.
+os.symlink("desk", "linked")
+os.environ["REVIEW_DESK"] = "linked"
+with service():
+    assert "barred from globex" in run("claim globex-1 --into rival", code=1)
+    assert run("--desk desk fetch acme-1 --into through-link") == "acme-1\n"
+assert "overlaps the desk" in run("add-packet leak acme desk/private/papers", code=3)
+assert "overlaps the desk" in run("--desk desk add-packet leak acme linked/private", code=3)
