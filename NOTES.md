@@ -13,11 +13,25 @@
    analyst who names a packet can do it freely. Refusing such claims would sometimes leave her idle.
 4. **Does a new rivalry take packets back?** No. An analyst who turns out to be tied to both
    companies keeps her claims, but can't fetch or finish them while she's barred. She or the officer
-   can return them.
+   can return them. Until then the packet isn't waiting, so a claim may use up its last replacement.
+5. **Should the program refuse a desk below a folder that others can write?** It checks only the
+   desk's own two folders, and README.md leaves the rest to the officer. An analyst who can rename
+   the desk can swap a forged ledger in during a claim, and so get a rival's papers. Checking the
+   folders above would mean letting the program read outside the places that it's given.
+6. **Should a return stop a delivery that's under way?** It doesn't, since she could have had it all
+   by then. So an analyst who stalls a transfer for longer than the period can get the rest of it
+   while she holds a rival's packet.
+7. **Should a claim be dropped if its analyst has hung up?** It isn't. If she presses Ctrl-C while
+   the desk is busy, the service may still grant it, and she's barred without having seen the papers.
+8. **Should the officer be able to correct a mistake?** She can't change a user ID, a rivalry, the
+   period or a date from a clock that ran ahead, since that could lift a bar. `--period 6m` is six
+   minutes, for good. If Linux gives an analyst's user ID to someone else, the desk takes him for her.
+9. **Should callers be rationed?** They aren't. Any account on the machine can make the service read
+   the ledger, so on a desk with 100,000 claims, 100 requests hold the others up for about 5 seconds.
 
 ## What must always hold
 1. Nobody is given a company's papers while she holds a rival's, or within the barred period after,
-   even from two terminals at once.
+   even from two terminals at once. That's judged as each delivery begins (question 6).
 2. What an analyst has seen is never forgotten. Returning a packet doesn't erase it.
 3. No papers leave the desk until the claim is safely on disk, so a crash can't erase it either.
 4. No claim takes away another waiting packet's last eligible reviewer.
@@ -49,7 +63,8 @@
 - Only a waiting packet can be withdrawn. A packet's name is never reused, and its stored copy is
   never deleted.
 - A packet holds the folders and regular files that were there when it was added. A symbolic link is
-  refused, and pipes, sockets and devices are left out. Modes and times aren't kept.
+  refused. Pipes, sockets and devices are left out, and so is what an unfinished save or delivery
+  left behind, such as .partial-tree-of-mine. Modes and times aren't kept.
 - Papers go into a new folder that only its owner can open, which appears whole or not at all.
 - Names are up to 200 of a-z, 0-9, ".", "_" and "-", and start with a letter or a digit.
 - Names aren't kept secret from enrolled analysts, since a refusal can name another waiting packet.

@@ -1,7 +1,7 @@
 # reviewdesk
 
 Hands out confidential review packets to analysts on a Linux machine. It remembers whose papers each
-analyst has seen, bars her from that company's rivals, and keeps someone free for each rival's work.
+analyst has seen, bars her from that company's rivals, and won't use up a packet's last reviewer.
 
 Build it with `stet build`, which writes tmp/main, and put that on your PATH as `reviewdesk`.
 
@@ -69,11 +69,12 @@ The exit code is 0 for done, 1 for refused, 2 for a mistake in the command line 
 - No packet is removed or changes company, and one that's finished or withdrawn stays so.
 - A new claim is dated by the clock, as read after the lock was taken. A return or a finish is dated
   no earlier than that.
-- Each waiting packet that had an eligible reviewer before a claim still has one after it.
+- Each waiting packet that had an eligible reviewer before a claim still has one after it. She may be
+  a rival packet's last reviewer too, and then both packets are stuck.
 - A packet has at most one holder.
 
 **Proved,** of papers and accounts:
-- The desk releases papers only once it has durably saved a ledger in which that analyst holds the
+- A delivery begins only once the desk has durably saved a ledger in which that analyst holds the
   packet and is clear of its company's rivals. The file that it opens is the one at that packet's
   path. That no two packets share a path, and that the files then arrive, is only tested.
 - The service acts as the analyst whose user ID the kernel gave. Her request changes nobody else's
@@ -97,8 +98,8 @@ These cover commands that run to their end, and trust Stet's libraries and the k
 - That the lock is held until the save, so that commands take turns, and that the ledger reads back
   as it was saved. The tests race simulated and real processes, and simulate kills, power cuts and a
   failing disk.
-- That `init` keeps the period that it's given and never replaces a desk, and that nobody retires
-  while she holds a packet.
+- That `init` keeps the period that it's given and never replaces a desk, even one that has lost
+  its ledger, and that nobody retires while she holds a packet.
 - That each command does what its name says, by examples. The ledger, the choice and the rivalry
   report are also compared with an independent model, on six companies and up to five analysts.
 - A desk with 100,000 claims, 2,000 companies and 500 analysts. Each command took about half a second
@@ -108,6 +109,7 @@ These cover commands that run to their end, and trust Stet's libraries and the k
 It's proved that the owner and modes are checked before each use of the ledger.
 
 **Not covered:** The tests run under one real account. Other callers and owners are only simulated,
-so no second user has tried to get in. Root, the officer and the machine's clock are trusted, and
-restoring an old copy of the desk forgets the claims since. Papers that have been delivered can't be
-taken back.
+so no second user has tried to get in. Root, the officer and the machine's clock are trusted. So is
+anyone who can write a folder above the desk, since she could swap the ledger just after those
+checks. Restoring an old copy of the desk forgets the claims since. Papers can't be taken back once
+their delivery has begun.
