@@ -1,5 +1,6 @@
 // These tests run the real main on a simulated machine.
 import file_details
+import io
 import sockets { Credentials, Sockets }
 import tasks
 import server/scenarios {
@@ -447,6 +448,29 @@ test "a desk isn't used if others could write its folder, or get into its privat
   })
 }
 
+fn make_folder(path: Path, mode: u16, owner: Int = 0) {
+  main_host().run_function(() => {
+    io.make_folders(path)
+    file_details.chmod(path, mode)
+    file_details.chown(path, owner, none)
+  })
+}
+
+fn exists(path: Path) -> Bool { main_host().run_function(() => io.exists(path)) }
+
+// The simulated machine's current folder is /here.
+fn too_open(folder: Str, mode: Str) -> CommandResult {
+  failure("{folder} has mode {mode}, so other users can write it and could swap the desk")
+}
+
+test "init creates nothing below a folder that others can write" with scenarios {
+  with_machine(() => {
+    make_folder("deals", 0o777)
+    expect run_command("--desk deals/desk init --period 90d") == too_open("/here/deals", "777")
+    expect not exists("deals/desk")
+  })
+}
+
 fn start_service() -> HostProcess {
   service = start_command("serve")
   expect becomes_true(5s, () => service.stderr().contains("serving analysts"))
@@ -561,5 +585,25 @@ test "whatever fails, papers that the service sent are on the record" with scena
     has_seen = has_left_the_desk("acme")
     power_loss()
     expect ok("history --for ann").contains("acme-1") or not has_seen
+  })
+}
+
+test "the service fails while a folder above the desk is open, and then carries on" with scenarios {
+  with_packets(() => {
+    service = start_service()
+    _ = ok("claim acme-1 --into first")
+    history = ok("history")
+
+    make_folder("/here", 0o775)
+    for command in ["history", "claim --into out", "fetch acme-1 --into out", "return acme-1"] {
+      expect run_command(command) == failure("the desk failed, and its log says why")
+    }
+
+    expect service.stderr().count("/here has mode 775") == 4
+    expect not exists("out")
+
+    make_folder("/here", 0o755)
+    expect ok("history") == history
+    expect is_refused("claim globex-1 --into out", "barred")
   })
 }
