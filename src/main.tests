@@ -1,7 +1,9 @@
 // These tests run the real main on a simulated machine.
 import file_details
 import io
+import sim
 import sockets { Credentials, Sockets }
+import system
 import tasks
 import server/scenarios {
   CommandResult, check_all_or_nothing, check_concurrent, main_host, power_loss, read_file,
@@ -468,6 +470,106 @@ test "init creates nothing below a folder that others can write" with scenarios 
     make_folder("deals", 0o777)
     expect run_command("--desk deals/desk init --period 90d") == too_open("/here/deals", "777")
     expect not exists("deals/desk")
+  })
+}
+
+fn foreign(place: Str) -> CommandResult {
+  failure("{place} belongs to user ID 1001, who could swap the desk")
+}
+
+// One part of a path. A link's target is made of parts too.
+type Step = down | up | stay | relative_link(List<Step>) | absolute_link(List<Step>)
+
+// The folders and links that a path was laid through, and the names of the folder that it reaches.
+type Route { folders: List<Text>, links: List<Text> = [], end: List<Text> }
+
+fn Route.new_place(self) -> Text { "/" + (@end + ["n{@folders.size + @links.size}"]).join("/") }
+
+// Creates a folder or a link for each step that needs one, and returns the path that takes them.
+fn Route.lay(edit self, steps: [Step]) -> Text {
+  var path = ""
+  for step in steps {
+    place = @new_place()
+    name = place.cut_last('/').1 else panic("it's absolute")
+    path += match step {
+      :stay => "./"
+      :up => {
+        _ = @end.pop()
+        "../"
+      }
+      :down => {
+        make_folder(system.any_path(place), 0o755)
+        @folders.push(place)
+        @end.push(name)
+        "{name}/"
+      }
+      :relative_link(inner) | :absolute_link(inner) => {
+        @links.push(place)
+        is_absolute = step is :absolute_link(_)
+        if is_absolute { @end = [] }
+        target = (if is_absolute { "/" } else { "./" }) + @lay(inner)
+        make_link(target, place)
+        "{name}/"
+      }
+    }
+  }
+
+  path
+}
+
+fn make_link(target: Str, at: Str) {
+  main_host()
+    .run_function(() => file_details.make_symlink(system.any_path(target), system.any_path(at)))
+}
+
+fn give(path: Str, owner: u16) {
+  main_host().run_function(() => file_details.chown(system.any_path(path), owner, none))
+}
+
+// Linux follows at most 40 links in a path.
+type FewSteps = List<Step> where count_steps(it) <= 12
+
+fn count_steps(steps: [Step]) -> Int {
+  steps.sum(step => match step {
+    :relative_link(inner) | :absolute_link(inner) => 1 + count_steps(inner)
+    :down | :up | :stay => 1
+  })
+}
+
+test "however a desk is reached, it's used only while nobody else can change any part of the way" (
+  is_absolute: Bool,
+  steps: FewSteps,
+) with scenarios {
+  with_machine(() => {
+    var route = if is_absolute {
+      Route { folders: ["/"], end: [] }
+    } else {
+      Route { folders: ["/", "/here"], end: ["here"] }
+    }
+
+    path = (if is_absolute { "/" } else { "" }) + route.lay(steps)
+    make_folder(system.any_path(route.new_place()), 0o777, 1001)  // It's beside the way.
+    _ = ok("--desk {path}desk init --period 90d")
+    commands = ["--desk {path}desk enroll ann", "--desk {path}other init --period 90d"]
+
+    for folder in route.folders {
+      mode = sim.one_of([u16(0o775), 0o757, 0o777, 0o2770])
+      make_folder(system.any_path(folder), mode)
+      for command in commands {
+        expect run_command(command) == too_open(folder, mode.to_radix(8))
+      }
+
+      make_folder(system.any_path(folder), sim.one_of([u16(0o755), 0o711, 0o1777, 0o1770]))
+    }
+
+    for place in route.folders + route.links {
+      give(place, 1001)
+      for command in commands { expect run_command(command) == foreign(place) }
+      give(place, 0)
+    }
+
+    // Each would fail now if it had taken effect before.
+    for command in commands { _ = ok(command) }
   })
 }
 
