@@ -14,10 +14,7 @@
 4. **Does a new rivalry take packets back?** No. An analyst who turns out to be tied to both
    companies keeps her claims, but can't fetch or finish them while she's barred. She or the officer
    can return them. Until then the packet isn't waiting, so a claim may use up its last replacement.
-5. **Should the program refuse a desk below a folder that others can write?** It checks only the
-   desk's own two folders, and README.md leaves the rest to the officer. An analyst who can rename
-   the desk can swap a forged ledger in during a claim, and so get a rival's papers. Checking the
-   folders above would mean letting the program read outside the places that it's given.
+5. Answered by rule 8.
 6. **Should a return stop a delivery that's under way?** It doesn't, since she could have had it all
    by then. So an analyst who stalls a transfer for longer than the period can get the rest of it
    while she holds a rival's packet.
@@ -38,6 +35,7 @@
 5. A claim that breaks none of these rules is granted, and a packet has one holder at a time.
 6. A new rivalry's report misses no affected claim, and no work that's left without anyone.
 7. An analyst can act only as herself, and can read only the papers that she was given.
+8. No command reads or changes a desk that anyone but its officer or root could swap for another.
 
 ## Other rules
 - A rivalry goes both ways, doesn't extend to a rival's rivals, and can't be undone. It counts claims
@@ -55,6 +53,13 @@
 - Each step in the choice of packet breaks the ties that the one before leaves. So step 3 also
   chooses among the companies that an analyst is already tied to. Step 1 looks one claim ahead.
 - Only the account that owns a desk can use its files. Even root is refused on another's desk.
+- The way to a desk includes the folders that a link or a ".." leads through and, for a relative
+  path, the current folder and those above it. A failure names the first place at fault, by its full
+  path. A way that can't be examined, such as one through a link in /proc, fails too.
+- The desk's own folder can't be writable by others even if it's sticky, its private one is closed to
+  them, and a link among its files can't lead out of it.
+- While the way is unsafe the service keeps running, fails each request and logs the place at fault.
+- Nothing checks an analyst's own way to the socket, or the way to `--into` or to a packet's folder.
 - A desk that has papers but no ledger is damaged, and even `init` fails on it. The officer has to
   restore the ledger, or move the desk away to start with no history.
 - A retired analyst isn't eligible for anything. She can't retire while she holds a packet, and

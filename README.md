@@ -7,8 +7,9 @@ Build it with `stet build`, which writes tmp/main, and put that on your PATH as 
 
 ## The officer
 Whoever creates a desk is its officer, and no other account can open its files. Put it in an existing
-folder that analysts can enter, and that only the officer or root can write. The same goes for the
-folders above that one. The program doesn't check those.
+folder that analysts can enter. Every folder and link on the way to it, from the root down, has to
+belong to the officer or root, and no folder there may be writable by its group or by others, unless
+it's sticky like /tmp. Otherwise each use of the desk fails, and names the one at fault.
 
     export REVIEW_DESK=$PWD/desk
     mkdir acme globex; echo terms > acme/terms; echo terms > globex/terms
@@ -105,11 +106,14 @@ These cover commands that run to their end, and trust Stet's libraries and the k
 - A desk with 100,000 claims, 2,000 companies and 500 analysts. Each command took about half a second
   or less.
 
-**Checked at run time:** the desk's owner and modes, and that the ledger is consistent when it's read.
-It's proved that the owner and modes are checked before each use of the ledger.
+**Checked at run time:** the desk's owner and modes, the way to it, and that the ledger is consistent
+when it's read. It's proved that the owner, the modes and the way are checked before each use of the
+ledger, and that the check goes on past no folder or link that breaks the rule. That it visits the
+ones that Linux does is only tested, on drawn paths and a real disk.
 
-**Not covered:** The tests run under one real account. Other callers and owners are only simulated,
-so no second user has tried to get in. Root, the officer and the machine's clock are trusted. So is
-anyone who can write a folder above the desk, since she could swap the ledger just after those
-checks. Restoring an old copy of the desk forgets the claims since. Papers can't be taken back once
+**Not covered:** The tests run under one real account. Other callers are only simulated, so no
+second user has tried to get in. Root, the officer and the machine's clock are trusted. A folder
+that's opened up just after a check isn't noticed until the next one, and a swap that was made while
+it was open isn't noticed once it's closed again, if the desk then passes the checks.
+Restoring an old copy of the desk forgets the claims since. Papers can't be taken back once
 their delivery has begun.

@@ -4,7 +4,10 @@ stet 55 sha384:26ddffcae810c9e652173bd82c143449b901fbec22662ef3d37be99e9c436ea6b
 limits src/main.stet
   may edit $--desk, $REVIEW_DESK, $--into
   // The folder that add-packet copies is only read, even when it's compared with the desk's path.
-  may read args
+  // The way to the desk can lead anywhere, and no narrower line allows a look at its owners and
+  // modes. Only src/way can name a path that the command didn't, and it claims to do no more.
+  may read anything
+  only src/way may use system.any_path
   may listen on $--desk/socket, $REVIEW_DESK/socket
   may connect to $--desk/socket, $REVIEW_DESK/socket
   only src/service may use Sockets.set_permissions

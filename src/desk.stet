@@ -10,6 +10,7 @@ import unix { Process }
 import ./bundle
 import ./ledger { Ledger, Period, may_read }
 import ./names { Name }
+import ./way { Hazard }
 
 // Why the desk can't be used. Each case holds a path.
 pub type Fault =
@@ -17,6 +18,7 @@ pub type Fault =
   | desk_exists(Text)
   | not_owner(Text)
   | too_open(Text)
+  | swappable(Hazard)
   | overlaps(Text)
   | damaged(Text, why: Text)
 
@@ -26,6 +28,7 @@ pub fn Fault.message(self) -> Text {
     :desk_exists(path) => "there is already a desk at {path}"
     :not_owner(path) => "only the owner of {path} can do that"
     :too_open(path) => "other users have too much access to {path}"
+    :swappable(hazard) => hazard.message()
     :overlaps(path) => "{path} overlaps the desk, so it could hold other packets"
     :damaged(path, why) => "{path} is damaged: {why}"
   }
@@ -38,6 +41,10 @@ fn papers_path(desk: Path, packet: Name) -> Path { "{desk}/private/papers/{packe
 fn lock_path(desk: Path) -> Path { "{desk}/private/" }
 
 pub fn create(desk: Path, period: Period) {
+  claim before file_details.make_folder { way.check(desk) returned _ }
+  claim before io.save_new { check_private(desk) returned _ }
+
+  _ = check_way(desk)
   if not io.exists(desk) {
     // Another `init` may get there first. The chmod gives back what a strict umask takes away.
     file_details.make_folder(desk, 0o711) catch io.Error { reason: :exists, .. } {}
@@ -64,17 +71,48 @@ fn check_private(desk: Path) {
   check_folder(desk, private_path(desk), forbidden: 0o077)
 }
 
-// The folder belonged to this process's account, and had none of the forbidden modes.
+// The folder belonged to this process's account, had none of the forbidden modes, and lay at the
+// end of a way that was safe for that account.
 spec fn was_found_ours(folder: Path, forbidden: u16) -> Bool {
   any file_details.metadata(path) returned some(found) {
-    path == folder and Process.user returned found.user and (found.mode & forbidden) == 0
+    path == folder
+      and Process.user returned found.user
+      and (found.mode & forbidden) == 0
+      and any way.check(end, officer) returned true {
+        end == folder and Process.user returned officer
+      }
   }
 }
 
 fn check_folder(desk: Path, folder: Path, forbidden: Int) {
+  is_there = check_way(folder) catch io.Error { reason: :missing | :not_folder, .. } { false }
+  if not is_there { fail Fault.no_desk(desk.display()) }
   found = file_details.metadata(folder, follow: true) else fail Fault.no_desk(desk.display())
   if found.user != Process.user() { fail Fault.not_owner(folder.display()) }
   if (found.mode & forbidden) != 0 { fail Fault.too_open(folder.display()) }
+}
+
+fn check_way(folder: Path) -> Bool {
+  way.check(folder, Process.user()) catch Hazard(hazard) {
+    // On another officer's desk, it's the caller who is out of place, and not that officer's
+    // folders.
+    if hazard is :foreign(_, owner) and belongs_to(folder, owner) {
+      fail Fault.not_owner(folder.display())
+    }
+
+    fail Fault.swappable(hazard)
+  }
+}
+
+// This only chooses a message, so a folder that can't be reached counts as nobody's.
+fn belongs_to(folder: Path, user: Int) -> Bool {
+  found = file_details.metadata(folder, follow: true) catch _ { none }
+  found?.user == user
+}
+
+// A link among the desk's files mustn't lead out of it, to a place whose way wasn't checked.
+fn check_inside(desk: Path, path: Path) {
+  if not io.is_within(path, desk) { fail io.error(path, :denied) }
 }
 
 // A ledger that's missing or damaged is never taken for an empty one, which would lift every bar.
@@ -86,6 +124,7 @@ fn load(desk: Path) -> Ledger {
   }
 
   path = ledger_path(desk)
+  check_inside(desk, path)
   saved = io.read(path) catch io.Error { reason: :missing, .. } {
     check_never_used(desk)
     fail Fault.no_desk(desk.display())
@@ -198,6 +237,7 @@ pub fn hand_out<E>(
   change(desk, (edit ledger, now) => {
     packet = choose(edit ledger, now)
     ledger.check_may_read(analyst, packet, now)
+    check_inside(desk, papers_folder(desk))
     Papers { packet, file: io.open(papers_path(desk, packet)) }
   })
 }

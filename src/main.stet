@@ -23,7 +23,7 @@ claim before desk.save(_, saved) inside desk.change {
   last desk.load returned loaded and last Clock.now returned now and is_dated(loaded, saved, now)
 }
 
-// Each use of the ledger first checks whose desk it is.
+// Each use of the ledger first checks whose desk it is, and that nobody else could swap it.
 claim before desk.load(folder) inside desk.look, desk.change, desk.add_packet {
   desk.check_private(folder) returned _
 }

@@ -573,6 +573,68 @@ test "however a desk is reached, it's used only while nobody else can change any
   })
 }
 
+test "no command uses a desk whose way has been opened up, and it keeps its history"
+    with scenarios {
+  with_packets(() => {
+    _ = ok("claim acme-1 --for bob --into first")
+    status = ok("status")
+    files = main_host().edit_disk(disk => disk.files)
+
+    make_folder("/here", 0o777)
+    for command in [
+      "init --period 1h",
+      "status",
+      "serve",
+      "add-company initech",
+      "rivals acme globex",
+      "enroll eve",
+      "retire cat",
+      "add-packet acme-2 acme in/acme",
+      "withdraw globex-1",
+      "history --for bob",
+      "return acme-1 --for bob",
+      "finish acme-1 --for bob",
+      "fetch acme-1 --for bob --into out",
+      "claim --for cat --into out",
+    ] {
+      expect run_command(command) == too_open("/here", "777")
+    }
+
+    expect main_host().edit_disk(disk => disk.files) == files and not exists("out")
+    make_folder("/here", 0o755)
+    expect ok("status") == status
+  })
+}
+
+test "a packet's folder and --into can be anywhere" with scenarios {
+  with_desk(() => {
+    make_folder("in", 0o777, 1001)
+    _ = ok("add-packet acme-1 acme in/acme")
+    _ = ok("claim --for bob --into in/out")
+    expect read_file("in/out/terms") == "acme's terms"
+  })
+}
+
+test "a caller isn't told that another officer's own folders are at fault" with scenarios {
+  with_desk(() => {
+    for place in ["/here", "desk", "desk/private"] { give(place, 1001) }
+    expect run_command(each("status", "init --period 1h", "history --for bob"))
+      == failure("only the owner of desk can do that")
+  })
+}
+
+test "a link among the desk's files can't lead out of it" with scenarios {
+  with_packets(() => {
+    place = each("desk/private", ledger_file, "desk/private/papers")
+    make_folder("open", 0o777)
+    main_host().run_function(() => io.rename(system.any_path(place), "open/moved"))
+    make_link("/here/open/moved", place)
+    expect run_command("claim --for bob --into out").exit_code == 3
+    expect not exists("out")
+    if place != "desk/private/papers" { expect run_command("status").exit_code == 3 }
+  })
+}
+
 fn start_service() -> HostProcess {
   service = start_command("serve")
   expect becomes_true(5s, () => service.stderr().contains("serving analysts"))

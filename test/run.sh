@@ -45,3 +45,48 @@ ln -s ../globex/terms in/acme/link
 run 3 add-packet acme-2 acme in/acme
 expect_text err 'link is a symbolic link'
 rm in/acme/link
+
+# Neither a new desk nor an old one works at this path, because of this folder or link.
+expect_unsafe() {
+  for command in 'desk status' 'desk serve' 'new init --period 90d'; do
+    run 3 --desk "$1"/$command
+    expect_text err "$(pwd -P)/$2"
+  done
+  [ ! -e "$1/new" ] || { echo "init made $1/new"; exit 1; }
+}
+
+umask 022
+mkdir -p firm/team/deals
+mkdir -m 777 open
+ln -s ../firm/team/deals open/link
+ln -s firm/team/deals link
+run 0 --desk link/desk init --period 90d
+
+for folder in firm firm/team/deals; do
+  for mode in 777 775; do
+    chmod $mode $folder
+    expect_unsafe firm/team/deals "$folder has mode $mode"
+    expect_unsafe link "$folder has mode $mode"
+  done
+  for mode in 1777 0755; do
+    chmod $mode $folder
+    run 0 --desk firm/team/deals/desk status
+  done
+done
+
+expect_unsafe open/link 'open has mode 777'
+
+# Only root can give a folder away.
+if [ "$(id -u)" = 0 ]; then
+  chown 1001 firm/team
+  expect_unsafe firm/team/deals 'firm/team belongs to user ID 1001'
+  chown 0 firm/team
+  chown -h 1001 link
+  expect_unsafe link 'link belongs to user ID 1001'
+fi
+
+# The folders above the current one count too.
+chmod 775 firm
+cd firm/team/deals
+run 3 status
+expect_text err '/firm has mode 775'

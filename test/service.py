@@ -105,3 +105,17 @@ with service():
     assert run("--desk desk fetch acme-1 --into through-link") == "acme-1\n"
 assert "overlaps the desk" in run("add-packet leak acme desk/private/papers", code=3)
 assert "overlaps the desk" in run("--desk desk add-packet leak acme linked/private", code=3)
+
+# The service fails while its way is open. An analyst's own way to the socket isn't checked.
+os.mkdir("team")
+os.chmod("team", 0o777)
+os.symlink("../desk", "team/desk")
+with service() as process:
+    history = run("--desk team/desk history")
+    safe_mode = mode(".")
+    os.chmod(".", 0o775)
+    assert "its log says why" in run("fetch acme-1 --into swapped", code=3)
+    assert f"{os.getcwd()} has mode 775" in process.stderr.readline()
+    assert not os.path.exists("swapped")
+    os.chmod(".", safe_mode)
+    assert run("history") == history
