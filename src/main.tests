@@ -606,6 +606,24 @@ test "no command uses a desk whose way has been opened up, and it keeps its hist
   })
 }
 
+test "a command fails if the way is opened up while it waits for its turn" with scenarios {
+  with_packets(() => {
+    (busy, command) = each(
+      ("desk/private/", "claim --for bob --into out"),
+      ("desk/private/", "init --period 1h"),
+      ("desk/private/papers/", "add-packet acme-2 acme in/acme"),
+    )
+    files = main_host().edit_disk(disk => disk.files)
+    lock = main_host().run_function(() => io.lock(system.any_path(busy)))
+    waiting = start_command(command)
+    wait(5s)
+    make_folder("/here", 0o777)
+    _ = take lock
+    expect waiting.wait_for_exit(1m) == 3 and waiting.stderr().contains("/here has mode 777")
+    expect main_host().edit_disk(disk => disk.files) == files
+  })
+}
+
 test "a packet's folder and --into can be anywhere" with scenarios {
   with_desk(() => {
     make_folder("in", 0o777, 1001)
