@@ -42,7 +42,7 @@ fn lock_path(desk: Path) -> Path { "{desk}/private/" }
 
 pub fn create(desk: Path, period: Period) {
   claim before file_details.make_folder { way.check(desk) returned _ }
-  claim before io.save_new { check_private(desk) returned _ }
+  claim before io.save_new { has_taken_turn(desk) and was_checked_since_waiting(desk) }
 
   _ = check_way(desk)
   if not io.exists(desk) {
@@ -162,10 +162,15 @@ spec fn has_taken_turn(desk: Path) -> Bool {
   any io.lock(path, _, is_shared) returned _ { path == lock_path(desk) and not is_shared }
 }
 
+// A wait for a lock can be long, so a check that was made before it isn't enough.
+spec fn was_checked_since_waiting(desk: Path) -> Bool {
+  after io.lock returned _ { check_private(desk) returned _ }
+}
+
 // Makes one change, while all others wait, and returns once it's durable. `action` gets the time at
 // which its turn began.
 pub fn change<T: Owned, E>(desk: Path, action: fn(edit Ledger, Moment) -> T fails E) -> T {
-  claim before load(_) { has_taken_turn(desk) }
+  claim before load(_) { has_taken_turn(desk) and was_checked_since_waiting(desk) }
   claim before Clock.now { has_taken_turn(desk) }
   claim if succeeds { save returned _ }
 
@@ -185,6 +190,7 @@ pub fn add_packet(desk: Path, name: Name, company: Name, folder: Path) {
     path == papers_path(desk, name) and last load returned ledger and not ledger.packets.has(name)
   }
 
+  claim before load(_) { was_checked_since_waiting(desk) }
   claim before save(_, saved) {
     io.save_with returned _
       and saved.packets.get(name) is some(packet)
