@@ -108,8 +108,9 @@ These cover commands that run to their end, and trust Stet's libraries and the k
 
 **Checked at run time:** the desk's owner and modes, the way to it, and that the ledger is consistent
 when it's read. It's proved that the owner, the modes and the way are checked before each use of the
-ledger, and that the check goes on past no folder or link that breaks the rule. That it visits the
-ones that Linux does is only tested, on drawn paths and a real disk.
+ledger, and again after a wait for its lock, and that the check goes on past no folder or link that
+breaks the rule. That it visits the ones that Linux does is only tested, on drawn paths and a real
+disk.
 
 **Not covered:** The tests run under one real account. Other callers are only simulated, so no
 second user has tried to get in. Root, the officer and the machine's clock are trusted. A folder

@@ -54,7 +54,7 @@ pub fn create(desk: Path, period: Period) {
   check_folder(desk, desk, forbidden: 0o022)
   io.make_private_folders(private_path(desk))
   check_private(desk)
-  _lock = io.lock(lock_path(desk))
+  _lock = wait_for_turn(desk, lock_path(desk))
   if io.exists(ledger_path(desk)) { fail Fault.desk_exists(desk.display()) }
   check_never_used(desk)
   io.save_new(ledger_path(desk), json.encode(Ledger.new(period)))
@@ -167,6 +167,12 @@ spec fn was_checked_since_waiting(desk: Path) -> Bool {
   after io.lock returned _ { check_private(desk) returned _ }
 }
 
+fn wait_for_turn(desk: Path, path: Path) -> io.Lock {
+  lock = io.lock(path)
+  check_private(desk)
+  lock
+}
+
 // Makes one change, while all others wait, and returns once it's durable. `action` gets the time at
 // which its turn began.
 pub fn change<T: Owned, E>(desk: Path, action: fn(edit Ledger, Moment) -> T fails E) -> T {
@@ -175,7 +181,7 @@ pub fn change<T: Owned, E>(desk: Path, action: fn(edit Ledger, Moment) -> T fail
   claim if succeeds { save returned _ }
 
   check_private(desk)
-  _lock = io.lock(lock_path(desk))
+  _lock = wait_for_turn(desk, lock_path(desk))
   var ledger = load(desk)
   answer = action(edit ledger, Clock.now())
   save(desk, ledger)
@@ -200,7 +206,7 @@ pub fn add_packet(desk: Path, name: Name, company: Name, folder: Path) {
   check_private(desk)
   if overlaps(desk, folder) { fail Fault.overlaps(folder.display()) }
   io.make_private_folders(papers_folder(desk))
-  _lock = io.lock("{desk}/private/papers/")
+  _lock = wait_for_turn(desk, "{desk}/private/papers/")
 
   // Trying it first keeps an existing packet's papers from being overwritten.
   var trial = load(desk)
