@@ -82,6 +82,42 @@ test "a bad name or period is a mistake in the command line" with scenarios {
   })
 }
 
+fn asks_for_days(outcome: CommandResult) -> Bool {
+  outcome.exit_code == 2 and outcome.stdout == "" and outcome.stderr.contains("days, such as 180d")
+}
+
+test "a period in m, or one that can't be read, gets the advice to give days" with scenarios {
+  with_machine(() => {
+    for period in ["6m", "1y6m", "6mo", "90", "6M", "P6M", "6 months", "0m", "1500ns", ""] {
+      expect asks_for_days(run_command("init --period '{period}'"))
+    }
+
+    expect not exists("desk")
+    expect run_command("status") == failure("there is no desk at desk")
+    expect ok("init --period 180d") == ""
+    expect ok("status") == empty_status("180 days")
+  })
+}
+
+fn empty_status(period: Str) -> Text {
+  """
+    Barred period: {period}
+    Companies: none
+    Analysts: none
+    Packets: none
+    Work left without anyone: none
+
+    """
+}
+
+test "a desk can still have a period of six minutes" with scenarios {
+  with_machine(() => {
+    write_file("firm/deals/note", "x\n")
+    expect ok("--desk firm/deals/desk init --period {each("360s", "6min", "PT6M")}") == ""
+    expect ok("--desk firm/../firm/deals/desk status") == empty_status("6m0s")
+  })
+}
+
 test "a damaged or missing ledger isn't taken for an empty one" with scenarios {
   with_desk(() => {
     write_file(ledger_file, "")
