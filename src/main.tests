@@ -118,6 +118,44 @@ test "a desk can still have a period of six minutes" with scenarios {
   })
 }
 
+// Each unit, from the largest down, with all that an officer might mean by it.
+const units: List<(Text, List<Duration>)> = [
+  ("y", [24h * 365]),
+  ("w", [24h * 7]),
+  ("d", [24h]),
+  ("h", [1h]),
+  ("m", [24h * 30, 1m]),
+  ("s", [1s]),
+  ("ms", [1ms]),
+  ("us", [1us]),
+]
+
+test "a period is kept as the officer meant it, or is refused if she could mean two things" (
+  counts: [u8?; 8],
+  has_spaces: Bool,
+) with scenarios {
+  with_machine(() => {
+    gap = if has_spaces { " " } else { "" }
+    var parts: List<Text> = [], meant = 0s, is_clear = true
+    for at, (unit, meanings) in units {
+      count = counts[at] else continue
+      parts.push("{count}{gap}{unit}")
+      meant += meanings[0] * count
+      if meanings.size > 1 { is_clear = false }
+    }
+
+    outcome = run_command("init --period '{parts.join(gap)}'")
+    if not is_clear {
+      expect asks_for_days(outcome) and not exists("desk")
+    } else if meant == 0s {
+      expect outcome.exit_code == 2 and not exists("desk")
+    } else {
+      expect outcome == CommandResult {}
+      expect main_host().run_function(() => desk.look("desk")).period == meant
+    }
+  })
+}
+
 test "a damaged or missing ledger isn't taken for an empty one" with scenarios {
   with_desk(() => {
     write_file(ledger_file, "")
