@@ -21,8 +21,8 @@
 7. **Should a claim be dropped if its analyst has hung up?** It isn't. If she presses Ctrl-C while
    the desk is busy, the service may still grant it, and she's barred without having seen the papers.
 8. **Should the officer be able to correct a mistake?** She can't change a user ID, a rivalry, the
-   period or a date from a clock that ran ahead, since that could lift a bar. `--period 6m` is six
-   minutes, for good. If Linux gives an analyst's user ID to someone else, the desk takes him for her.
+   period or a date from a clock that ran ahead, since that could lift a bar.
+   If Linux gives an analyst's user ID to someone else, the desk takes him for her.
 9. **Should callers be rationed?** They aren't. Any account on the machine can make the service read
    the ledger, so on a desk with 100,000 claims, 100 requests hold the others up for about 5 seconds.
 
@@ -41,6 +41,9 @@
 - A rivalry goes both ways, doesn't extend to a rival's rivals, and can't be undone. It counts claims
   that were made before it was declared. Declaring it again just repeats the report.
 - The period is fixed when the desk is created. A bar ends exactly when its period does.
+- A period with the unit `m` anywhere in it, even `1h30m`, is a mistake in the command line. For that,
+  and for one that can't be read, the message says to give days, such as 180d. Minutes that can't be
+  taken for months, as in `6min` or `PT6M`, are accepted.
 - If the clock has been set back, a claim's period still doesn't start before the claim did.
 - A claim counts as exposure once it's saved, even if the papers never arrive.
 - An analyst may hold any number of packets, and may claim one that she has returned.

@@ -32,6 +32,9 @@ The last command prints:
       bob  acme-1  held  barred from globex
     Work left without anyone: none
 
+Give the period in days, since it can't be changed. The unit `m` is refused, as it could be taken for
+months.
+
 There are also `status`, `withdraw PACKET` and `retire ANALYST`.
 
 ## The analysts
@@ -99,8 +102,8 @@ These cover commands that run to their end, and trust Stet's libraries and the k
 - That the lock is held until the save, so that commands take turns, and that the ledger reads back
   as it was saved. The tests race simulated and real processes, and simulate kills, power cuts and a
   failing disk.
-- That `init` keeps the period that it's given and never replaces a desk, even one that has lost
-  its ledger, and that nobody retires while she holds a packet.
+- That `init` refuses a period in `m`, keeps any other as it's given and never replaces a desk, even
+  one that has lost its ledger, and that nobody retires while she holds a packet.
 - That each command does what its name says, by examples. The ledger, the choice and the rivalry
   report are also compared with an independent model, on six companies and up to five analysts.
 - A desk with 100,000 claims, 2,000 companies and 500 analysts. Each command took about half a second

@@ -9,6 +9,7 @@ import ./client
 import ./desk
 import ./ledger { UserId, follows_the_rules, is_dated }
 import ./names { Name }
+import ./periods { GivenPeriod }
 import ./refusals { Refusal }
 import ./reports
 import ./service
@@ -65,8 +66,8 @@ type Command =
   | history(Asker)  // list all of your claims
 
 data Setup {
-  period: Duration,  // how long a claim bars rivals after it ends, such as 90d
-} where period > 0s, "--period has to be longer than 0s"
+  period: GivenPeriod,  // how long a claim bars rivals after it ends, such as 90d
+} where period.length > 0s, "--period has to be longer than 0s"
 
 data Account {
   uid: UserId?,  // her Linux user ID
@@ -83,6 +84,7 @@ data Delivery {
 
 Options is cli.Cli { desk as "--desk FOLDER", command as "COMMAND" }
 Command is cli.Cli { claim_packet as "claim", return_packet as "return" }
+Setup is cli.Cli { period as "--period TIME" }
 Asker is cli.Cli { analyst as "--for ANALYST" }
 Delivery is cli.Cli { into as "--into FOLDER", analyst as "--for ANALYST" }
 
@@ -90,7 +92,7 @@ Delivery is cli.Cli { into as "--into FOLDER", analyst as "--for ANALYST" }
 fn run(folder: Path, command: Command) -> Text {
   match command {
     :init(setup) => {
-      desk.create(folder, setup.period)
+      desk.create(folder, setup.period.length)
       ""
     }
     :add_company(company) => desk.change(folder, (edit ledger, _) => {
