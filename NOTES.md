@@ -1,34 +1,11 @@
 # Notes
 
 ## Open questions
-1. **When does the barred period start?** The spec says "once an analyst has opened" the papers.
-   Counted from the claim, a slow reviewer could hold two rivals' packets at once. So the bar begins
-   at the claim, and ends one period after she returns or finishes the packet.
-2. **What if one analyst is the last eligible reviewer of two rival packets?** The spec's refusal
-   then forbids both claims. The program keeps to it, and `status` calls such packets stuck. The
-   officer has to enroll someone, withdraw a packet, or wait for a bar to end.
-3. **Is "enough untouched people" more than one?** Only the loss of a packet's last eligible
-   reviewer is refused. So a claim may leave two rival packets with one reviewer between them, as in
-   question 2. The program's own choice does that only if every packet open to her would, but an
-   analyst who names a packet can do it freely. Refusing such claims would sometimes leave her idle.
-4. **Does a new rivalry take packets back?** No. An analyst who turns out to be tied to both
-   companies keeps her claims, but can't fetch or finish them while she's barred. She or the officer
-   can return them. Until then the packet isn't waiting, so a claim may use up its last replacement.
-5. Answered by rule 8.
-6. **Should a return stop a delivery that's under way?** It doesn't, since she could have had it all
-   by then. So an analyst who stalls a transfer for longer than the period can get the rest of it
-   while she holds a rival's packet.
-7. **Should a claim be dropped if its analyst has hung up?** It isn't. If she presses Ctrl-C while
-   the desk is busy, the service may still grant it, and she's barred without having seen the papers.
-8. **Should the officer be able to correct a mistake?** She can't change a user ID, a rivalry, the
-   period or a date from a clock that ran ahead, since that could lift a bar.
-   If Linux gives an analyst's user ID to someone else, the desk takes him for her.
-9. **Should callers be rationed?** They aren't. Any account on the machine can make the service read
-   the ledger, so on a desk with 100,000 claims, 100 requests hold the others up for about 5 seconds.
+None.
 
 ## What must always hold
 1. Nobody is given a company's papers while she holds a rival's, or within the barred period after,
-   even from two terminals at once. That's judged as each delivery begins (question 6).
+   even from two terminals at once. That's judged as each delivery begins.
 2. What an analyst has seen is never forgotten. Returning a packet doesn't erase it.
 3. No papers leave the desk until the claim is safely on disk, so a crash can't erase it either.
 4. No claim takes away another waiting packet's last eligible reviewer.
@@ -38,9 +15,28 @@
 8. No command reads or changes a desk that anyone but its officer or root could swap for another.
 
 ## Other rules
+- A bar begins at the claim, and ends one period after she returns or finishes the packet.
+- If one analyst is the last eligible reviewer of two rival packets, both claims are refused, and
+  `status` calls the packets stuck. The officer has to enroll someone, withdraw a packet, or wait for
+  a bar to end.
+- Only the loss of a packet's last eligible reviewer is refused, so a claim may leave two packets
+  stuck. The program's own choice does that only if every packet open to her would, but an analyst
+  who names a packet can do it freely.
+- A new rivalry takes no packet back. An analyst who turns out to be tied to both companies keeps her
+  claims, but can't fetch or finish them while she's barred. She or the officer can return them.
+  Until then the packet isn't waiting, so a claim may use up its last replacement.
+- A return doesn't stop a delivery that's under way. So an analyst who stalls a transfer for longer
+  than the period can get the rest of it while she holds a rival's packet.
+- A claim isn't dropped if its analyst has hung up. If she presses Ctrl-C while the desk is busy, the
+  service may still grant it, and she's barred without having seen the papers.
+- The officer can't change a user ID, a rivalry, the period or a date from a clock that ran ahead,
+  since that could lift a bar. If Linux gives an analyst's user ID to someone else, the desk takes him
+  for her.
+- Callers aren't rationed. Any account on the machine can make the service read the ledger, and so
+  hold the others up.
 - A rivalry goes both ways, doesn't extend to a rival's rivals, and can't be undone. It counts claims
   that were made before it was declared. Declaring it again just repeats the report.
-- The period is fixed when the desk is created. A bar ends exactly when its period does.
+- A bar ends exactly when its period does.
 - A period with the unit `m` anywhere in it, even `1h30m`, is a mistake in the command line. For that,
   and for one that can't be read, the message says to give days, such as 180d. Minutes that can't be
   taken for months, as in `6min` or `PT6M`, are accepted.
