@@ -13,6 +13,10 @@ None.
 6. A new rivalry's report misses no affected claim, and no work that's left without anyone.
 7. An analyst can act only as herself, and can read only the papers that she was given.
 8. No command reads or changes a desk that anyone but its officer or root could swap for another.
+9. Nobody is given a company's papers while a disclosure on a rival bars her, even if it was recorded
+   at another terminal a moment before. That too is judged as each delivery begins.
+10. Once reported, a disclosure is never forgotten, even in a crash, and its dates never move.
+11. A disclosure's report misses no clash, and no work that's left without anyone.
 
 ## Other rules
 - A bar begins at the claim, and ends one period after she returns or finishes the packet.
@@ -22,11 +26,11 @@ None.
 - Only the loss of a packet's last eligible reviewer is refused, so a claim may leave two packets
   stuck. The program's own choice does that only if every packet open to her would, but an analyst
   who names a packet can do it freely.
-- A new rivalry takes no packet back. An analyst who turns out to be tied to both companies keeps her
-  claims, but can't fetch or finish them while she's barred. She or the officer can return them.
-  Until then the packet isn't waiting, so a claim may use up its last replacement.
-- A return doesn't stop a delivery that's under way. So an analyst who stalls a transfer for longer
-  than the period can get the rest of it while she holds a rival's packet.
+- A new rivalry or a disclosure takes no packet back. An analyst who turns out to be tied to two
+  rivals keeps her claims, but can't fetch or finish them while she's barred. She or the officer can
+  return them. Until then the packet isn't waiting, so a claim may use up its last replacement.
+- Neither a return nor a disclosure stops a delivery that's under way. So an analyst who stalls a
+  transfer for longer than the period can get the rest of it while she holds a rival's packet.
 - A claim isn't dropped if its analyst has hung up. If she presses Ctrl-C while the desk is busy, the
   service may still grant it, and she's barred without having seen the papers.
 - The officer can't change a user ID, a rivalry, the period or a date from a clock that ran ahead,
@@ -35,17 +39,18 @@ None.
 - Callers aren't rationed. Any account on the machine can make the service read the ledger, and so
   hold the others up.
 - A rivalry goes both ways, doesn't extend to a rival's rivals, and can't be undone. It counts claims
-  that were made before it was declared. Declaring it again just repeats the report.
+  and disclosures from before it was declared. Declaring it again just repeats the report.
 - A bar ends exactly when its period does.
 - A period with the unit `m` anywhere in it, even `1h30m`, is a mistake in the command line. For that,
   and for one that can't be read, the message says to give days, such as 180d. Minutes that can't be
   taken for months, as in `6min` or `PT6M`, are accepted.
-- If the clock has been set back, a claim's period still doesn't start before the claim did.
+- If the clock has been set back, the period of a claim or an ongoing disclosure still doesn't start
+  before it began.
 - A claim counts as exposure once it's saved, even if the papers never arrive.
 - An analyst may hold any number of packets, and may claim one that she has returned.
 - A packet that already has no eligible reviewer doesn't hold up other claims.
-- A claim is affected by a rivalry if it's on either company and still bars rivals. It's a conflict
-  if its analyst has such a claim on both.
+- A claim or a disclosure is affected by a rivalry if it's on either company and still bars rivals.
+  It's a conflict if its analyst has such a claim or disclosure on both.
 - "Work left without anyone" covers the whole desk. It includes stuck packets, and held ones whose
   holder is in conflict and can't be replaced, because nobody is eligible or because everyone who is
   eligible is a rival packet's last reviewer.
@@ -72,3 +77,21 @@ None.
 - Papers go into a new folder that only its owner can open, which appears whole or not at all.
 - Names are up to 200 of a-z, 0-9, ".", "_" and "-", and start with a letter or a digit.
 - Names aren't kept secret from enrolled analysts, since a refusal can name another waiting packet.
+
+## Other rules, for disclosures
+- Only the officer can record or end one. It can't be removed or corrected, even if it was a mistake.
+- A dated one begins at the start of its day in UTC, and its bar ends one period after that day's end.
+  The day can be today, but no later. An ongoing one begins when it's recorded, and bars like a held
+  packet until `end-access`, which starts its period.
+- It ties the analyst to the company as a claim does: for bars, for who is eligible or a last
+  reviewer, and for the choice of packet. It gives no right to papers, and doesn't stop her retiring.
+- It's recorded even if she's barred, retired or a last reviewer, and even if its bar is over.
+- Each stands alone, so none shortens or ends another. Repeating one with the same date, or while it's
+  ongoing, adds nothing and reports the first again. After `end-access`, `--ongoing` starts a new one.
+- A clash is a claim or a disclosure of the same analyst's, on a company that's a rival today, where
+  each of the two began before the other's bar ended. Both bars may have ended since.
+- In any list, disclosures follow the claims, in the order recorded, with `(outside)` for a packet.
+  `history` shows all of hers. `status` shows those that still bar rivals, in a section that's left
+  out if there are none.
+- A refusal gives the bar that ends last, or the newest of those that have no end yet. For a
+  disclosure, it names the company that she saw outside the desk.
