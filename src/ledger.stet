@@ -15,7 +15,7 @@ pub type Stage = waiting | held(Size) | finished | withdrawn
 pub data Packet { company: Name, stage: Stage }
 
 // One analyst's exposure to one company. `closed` is when she returned or finished the packet.
-pub data Claim { analyst: Name, packet: Name, company: Name, opened: Moment, closed: Moment? }
+pub data Exposure { analyst: Name, packet: Name, company: Name, opened: Moment, closed: Moment? }
 
 pub type Outcome = returned | finished
 
@@ -24,7 +24,7 @@ pub type Ledger {
   pub readonly rivals: Map<Name, Set<Name>>,  // Every company has an entry.
   pub readonly analysts: Map<Name, Analyst>,
   pub readonly packets: Map<Name, Packet>,  // oldest first
-  pub readonly history: List<Claim>,        // oldest first
+  pub readonly history: List<Exposure>,     // oldest first
 }
   // A rivalry goes both ways, and no company is its own rival.
   claim every company, others in @rivals {
@@ -89,12 +89,12 @@ spec fn keeps_packets(before: Ledger, after: Ledger) -> Bool {
   }
 }
 
-spec fn continues(was: Claim, now: Claim) -> Bool {
+spec fn continues(was: Exposure, now: Exposure) -> Bool {
   now == was
     or (was.closed is none
       and now.closed is some(closed)
       and closed >= was.opened
-      and now == Claim { ..was, closed })
+      and now == Exposure { ..was, closed })
 }
 
 // Each new claim comes a whole period after its analyst gave up the last of any rival's packets.
@@ -104,7 +104,7 @@ spec fn keeps_rivals_apart(before: Ledger, after: Ledger) -> Bool {
   }
 }
 
-spec fn is_apart(ledger: Ledger, earlier: Claim, later: Claim) -> Bool {
+spec fn is_apart(ledger: Ledger, earlier: Exposure, later: Exposure) -> Bool {
   earlier.analyst != later.analyst
     or not (ledger.rivals.get(earlier.company) is some(others) and others.has(later.company))
     or (earlier.closed is some(closed) and later.opened - closed >= ledger.period)
@@ -211,7 +211,7 @@ pub fn Ledger.are_rivals(self, company: Str, other: Str) -> Bool {
 }
 
 // Whether this claim still ties its analyst to its company, and so bars her from the rivals.
-pub fn Ledger.is_binding(self, entry: Claim, now: Moment) -> Bool {
+pub fn Ledger.is_binding(self, entry: Exposure, now: Moment) -> Bool {
   closed = entry.closed else return true
   now - closed < @period
 }
@@ -360,7 +360,7 @@ pub fn Ledger.claim_packet(edit self, analyst: Name, name: Name, now: Moment) {
     (old @packets).get(name) is some(packet)
       and @history
         == old @history
-          + [Claim { analyst, packet: name, company: packet.company, opened: now, closed: none }]
+          + [Exposure { analyst, packet: name, company: packet.company, opened: now, closed: none }]
   }
 
   @check_active(analyst)
@@ -373,7 +373,7 @@ pub fn Ledger.claim_packet(edit self, analyst: Name, name: Name, now: Moment) {
   }
 
   @packets[name] = Packet { company, stage: :held(@history.size) }
-  @history.push(Claim { analyst, packet: name, company, opened: now, closed: none })
+  @history.push(Exposure { analyst, packet: name, company, opened: now, closed: none })
   prove every _, other in @packets {
     if other.stage is :waiting and has_reviewer(old self, other.company, now) {
       has_reviewer(self, other.company, now)
@@ -385,7 +385,13 @@ pub fn Ledger.claim_packet(edit self, analyst: Name, name: Name, now: Moment) {
 }
 
 // A new claim costs only its own analyst her eligibility, and only for its company's rivals.
-proof fn keeps_a_reviewer(before: Ledger, after: Ledger, added: Claim, company: Name, now: Moment) {
+proof fn keeps_a_reviewer(
+  before: Ledger,
+  after: Ledger,
+  added: Exposure,
+  company: Name,
+  now: Moment,
+) {
   require identical(after.analysts, before.analysts) and identical(after.rivals, before.rivals)
   require after.period == before.period and after.history == before.history + [added]
   require not is_needed_by_rival(before, added.analyst, added.company, now)

@@ -1,7 +1,7 @@
 // The ledger, put into words.
 import time
 import unicode
-import ./ledger { Claim, Ledger }
+import ./ledger { Exposure, Ledger }
 import ./names { Name }
 import ./refusals { Refusal }
 import ./staffing { Staffing }
@@ -13,7 +13,7 @@ fn section(title: Str, rows: [List<Text>]) -> Text {
   text
 }
 
-fn standing(ledger: Ledger, entry: Claim, now: Moment) -> Text {
+fn standing(ledger: Ledger, entry: Exposure, now: Moment) -> Text {
   closed = entry.closed else return "held"
   end = closed + ledger.period
   if ledger.is_binding(entry, now) { "bars rivals until {end}" } else { "bar ended {end}" }

@@ -1,7 +1,7 @@
 // Who could review what, and which packet an analyst should take next. This only advises: the
 // ledger checks every claim for itself.
 import ./ledger {
-  Claim, Ledger, Packet, has_reviewer, has_waiting, is_eligible, is_needed_by_rival,
+  Exposure, Ledger, Packet, has_reviewer, has_waiting, is_eligible, is_needed_by_rival,
   is_only_one_eligible, may_take,
 }
 import ./names { Name }
@@ -29,7 +29,7 @@ spec fn is_accurate(pool: Pool, ledger: Ledger, company: Str, now: Moment) -> Bo
     and pool.has_waiting == has_waiting(ledger, company)
 }
 
-spec fn still_binds(ledger: Ledger, entry: Claim, now: Moment) -> Bool {
+spec fn still_binds(ledger: Ledger, entry: Exposure, now: Moment) -> Bool {
   not (entry.closed is some(closed) and now - closed >= ledger.period)
 }
 
@@ -415,7 +415,7 @@ fn Staffing.is_harmless(self, tie: Tie, needy: Set<Name>) -> Bool {
 }
 
 // A claim that bars its analyst from `rival`. It's a conflict if she's tied to that company too.
-pub data Affected { entry: Claim, rival: Name, is_conflict: Bool }
+pub data Affected { entry: Exposure, rival: Name, is_conflict: Bool }
 
 // Returns the binding claims on either of two rivals, oldest first.
 pub fn Staffing.affected_claims(self, first: Name, second: Name) -> List<Affected> {
