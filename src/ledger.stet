@@ -14,8 +14,22 @@ pub data Analyst { uid: UserId?, is_retired: Bool }
 pub type Stage = waiting | held(Size) | finished | withdrawn
 pub data Packet { company: Name, stage: Stage }
 
-// One analyst's exposure to one company. `closed` is when she returned or finished the packet.
-pub data Exposure { analyst: Name, packet: Name, company: Name, opened: Moment, closed: Moment? }
+// One analyst's exposure to one company, by a claim on a packet or, with no packet, by a
+// disclosure. `closed` is when she returned or finished the packet, or her access outside the desk
+// ended.
+//
+// Disclosures share the claims' list so that every rule about ties covers both. It also makes a
+// program from before disclosures refuse a ledger that has one, where it would drop a new list.
+pub data Exposure {
+  analyst: Name,
+  packet: Name?,
+  company: Name,
+  opened: Moment,
+  closed: Moment?,
+  last_seen: time.Date? = none,  // Only a dated disclosure has one.
+}
+
+pub fn Exposure.is_disclosure(self) -> Bool { @packet is none }
 
 pub type Outcome = returned | finished
 
@@ -24,7 +38,7 @@ pub type Ledger {
   pub readonly rivals: Map<Name, Set<Name>>,  // Every company has an entry.
   pub readonly analysts: Map<Name, Analyst>,
   pub readonly packets: Map<Name, Packet>,  // oldest first
-  pub readonly history: List<Exposure>,     // oldest first
+  pub readonly history: List<Exposure>,     // in the order recorded
 }
   // A rivalry goes both ways, and no company is its own rival.
   claim every company, others in @rivals {
@@ -35,9 +49,21 @@ pub type Ledger {
   claim every _, packet in @packets { @rivals.has(packet.company) }
   // A claim names its packet's company, and stays open only while it's the packet's one holder.
   claim every at, entry in @history {
-    @packets.get(entry.packet) is some(packet)
-      and packet.company == entry.company
-      and (entry.closed is none) == (packet.stage == :held(at))
+    if entry.packet is some(name) {
+      @packets.get(name) is some(packet)
+        and packet.company == entry.company
+        and (entry.closed is none) == (packet.stage == :held(at))
+    } else {
+      @rivals.has(entry.company)
+    }
+  }
+  // A dated disclosure lasts for the whole of its day.
+  claim every entry in @history {
+    if entry.last_seen is some(day) {
+      entry.packet is none
+        and entry.opened == day.start_of_day()
+        and entry.closed == entry.opened + 24h
+    }
   }
   claim every name, packet in @packets {
     if packet.stage is :held(at) { at < @history.size and @history[at].packet == name }
@@ -50,8 +76,8 @@ pub spec fn follows_the_rules(before: Ledger, after: Ledger) -> Bool {
     and strands_nothing(before, after)
 }
 
-// Nothing is removed or rewritten that says who has seen whose papers. An open claim may be closed,
-// but not backdated.
+// Nothing is removed or rewritten that says who has seen whose papers. An open claim or disclosure
+// may be closed, but not backdated.
 spec fn forgets_nothing(before: Ledger, after: Ledger) -> Bool {
   after.period == before.period
     and after.history.size >= before.history.size
@@ -97,10 +123,12 @@ spec fn continues(was: Exposure, now: Exposure) -> Bool {
       and now == Exposure { ..was, closed })
 }
 
-// Each new claim comes a whole period after its analyst gave up the last of any rival's packets.
+// Each new claim comes a whole period after the end of its analyst's last exposure to any rival.
 spec fn keeps_rivals_apart(before: Ledger, after: Ledger) -> Bool {
   every at in before.history.size..after.history.size {
-    every earlier in 0..at { is_apart(after, after.history[earlier], after.history[at]) }
+    if after.history[at].packet is not none {
+      every earlier in 0..at { is_apart(after, after.history[earlier], after.history[at]) }
+    }
   }
 }
 
@@ -114,7 +142,8 @@ spec fn is_apart(ledger: Ledger, earlier: Exposure, later: Exposure) -> Bool {
 spec fn strands_nothing(before: Ledger, after: Ledger) -> Bool {
   every at in before.history.size..after.history.size {
     every _, packet in after.packets {
-      if packet.stage is :waiting
+      if after.history[at].packet is not none
+          and packet.stage is :waiting
           and has_reviewer(before, packet.company, after.history[at].opened) {
         has_reviewer(after, packet.company, after.history[at].opened)
       }
@@ -122,11 +151,16 @@ spec fn strands_nothing(before: Ledger, after: Ledger) -> Bool {
   }
 }
 
-// A new claim begins now, and one that's closed doesn't start its barred period before now.
+// A new claim or ongoing disclosure begins now, and one that's closed doesn't start its barred
+// period before now. A dated disclosure's day has begun.
 pub spec fn is_dated(before: Ledger, after: Ledger, now: Moment) -> Bool {
   every at, entry in after.history {
     before.history.get(at) == entry
-      or ((at < before.history.size or entry.opened == now) and (entry.closed else now) >= now)
+      or if entry.last_seen is none {
+        (at < before.history.size or entry.opened == now) and (entry.closed else now) >= now
+      } else {
+        at >= before.history.size and entry.opened <= now
+      }
   }
 }
 
@@ -135,7 +169,7 @@ pub spec fn acts_only_as(analyst: Str, before: Ledger, after: Ledger) -> Bool {
   identical(after.analysts, before.analysts)
     and identical(after.rivals, before.rivals)
     and (every at, entry in after.history {
-      entry.analyst == analyst or before.history.get(at) == entry
+      (entry.analyst == analyst and entry.packet is not none) or before.history.get(at) == entry
     })
     and (every name, packet in after.packets {
       before.packets.get(name) == packet
@@ -210,7 +244,7 @@ pub fn Ledger.are_rivals(self, company: Str, other: Str) -> Bool {
   @rivals.get(company) is some(others) and others.has(other)
 }
 
-// Whether this claim still ties its analyst to its company, and so bars her from the rivals.
+// Whether this exposure still ties its analyst to its company, and so bars her from the rivals.
 pub fn Ledger.is_binding(self, entry: Exposure, now: Moment) -> Bool {
   closed = entry.closed else return true
   now - closed < @period
@@ -310,8 +344,10 @@ pub fn Ledger.enroll(edit self, name: Name, uid: UserId?) {
 
 // Someone who has left mustn't go on counting as a packet's last reviewer.
 pub fn Ledger.retire(edit self, name: Name) {
-  if @history.first_where(entry => entry.analyst == name and entry.closed is none) is some(open) {
-    fail Refusal.still_holding(name, open.packet)
+  for entry in @history {
+    if entry.analyst == name and entry.closed is none and entry.packet is some(packet) {
+      fail Refusal.still_holding(name, packet)
+    }
   }
 
   edit analyst = @analysts.get(name) else fail Refusal.unknown_analyst(name)
@@ -345,7 +381,8 @@ fn Ledger.check_not_barred(self, analyst: Str, company: Str, now: Moment) {
 
   longest = bars.max_by(entry => (entry.closed is none, entry.closed else entry.opened)) else return
   until = longest.closed.map(closed => closed + @period)
-  fail Refusal.barred(analyst, company, longest.packet, until)
+  seen = longest.packet else fail Refusal.barred_outside(analyst, company, longest.company, until)
+  fail Refusal.barred(analyst, company, seen, until)
 }
 
 // Gives a waiting packet to the analyst, and adds that to her history for good.
@@ -414,7 +451,7 @@ fn Ledger.find_open_claim(self, analyst: Str, name: Str) -> Size {
   fail Refusal.not_holder(analyst, name)
 }
 
-// Refuses unless the analyst holds the packet, and no rivalry has barred her from it since.
+// Refuses unless the analyst holds the packet, and nothing has barred her from it since.
 pub fn Ledger.check_may_read(self, analyst: Str, name: Str, now: Moment) {
   claim succeeds == may_read(self, analyst, name, now)
 
@@ -457,4 +494,42 @@ pub fn Ledger.close_claim(edit self, analyst: Name, name: Name, outcome: Outcome
 
   // If the clock has been set back, the period still can't start before the claim did.
   @history[at].closed = max(now, @history[at].opened)
+}
+
+fn Ledger.check_known(self, analyst: Str, company: Str) {
+  if not @analysts.has(analyst) { fail Refusal.unknown_analyst(analyst) }
+  if not @rivals.has(company) { fail Refusal.unknown_company(company) }
+}
+
+// Records that the analyst has seen the company's papers outside the desk, or with no day, that she
+// still can. It's a fact, so no bar or shortage refuses it. Returns the disclosure, which for a
+// repeat is the one that was already there.
+pub fn Ledger.disclose(
+  edit self,
+  analyst: Name,
+  company: Name,
+  last_seen: time.Date?,
+  now: Moment,
+) -> Exposure {
+  @check_known(analyst, company)
+  if last_seen is some(day) and day.start_of_day() > now { fail Refusal.future_day(day) }
+  if @find_disclosure(analyst, company, last_seen) is some(at) { return @history[at] }
+
+  opened = last_seen?.start_of_day() else now
+  closed: Moment? = if last_seen is none { none } else { opened + 24h }
+  disclosure = Exposure { analyst, packet: none, company, opened, closed, last_seen }
+  @history.push(disclosure)
+  disclosure
+}
+
+// Returns the position in the history of her disclosure for this day or, with no day, of the one
+// that's ongoing.
+fn Ledger.find_disclosure(self, analyst: Str, company: Str, last_seen: time.Date?) -> Size? {
+  @history.find_where(entry => {
+    entry.is_disclosure()
+      and entry.analyst == analyst
+      and entry.company == company
+      and entry.last_seen == last_seen
+      and (last_seen is not none or entry.closed is none)
+  })
 }

@@ -193,3 +193,116 @@ test "a refusal names the bar that ends last" {
     on_day(100),
   )
 }
+
+fn date_of(days: Int) -> time.Date { time.date(on_day(days)) }
+
+test "a dated disclosure bars rivals until exactly one period after its day's end" {
+  var ledger = firm(["ann", "bob", "cat"])
+  disclosure = ledger.disclose("ann", "acme", date_of(10), on_day(each(10, 20)) + 5h)
+  expect disclosure.opened == on_day(10)
+  expect ledger.claim_packet("ann", "globex-1", on_day(101) - 1us) fails Refusal.barred_outside(
+    "ann",
+    "globex",
+    "acme",
+    on_day(101),
+  )
+  ledger.claim_packet("ann", "globex-1", on_day(101))
+}
+
+test "an ongoing disclosure bars rivals like a held packet, and a dated one doesn't end it" {
+  var ledger = firm(["ann", "bob", "cat"])
+  _ = ledger.disclose("ann", "acme", none, on_day(0))
+  _ = ledger.disclose("ann", "acme", date_of(1), on_day(1))
+  expect ledger.claim_packet("ann", "globex-1", on_day(each(1, 5000))) fails Refusal.barred_outside(
+    "ann",
+    "globex",
+    "acme",
+    none,
+  )
+  ledger.claim_packet("ann", "acme-1", on_day(1))
+}
+
+test "a disclosure needs a known analyst and company, and a day that has begun" {
+  var ledger = firm(["ann"])
+  now = on_day(10) - 1us
+  expect ledger.disclose("eve", "acme", none, now) fails Refusal.unknown_analyst("eve")
+  expect ledger.disclose("ann", "acm", none, now) fails Refusal.unknown_company("acm")
+  expect ledger.disclose("ann", "acme", date_of(10), now) fails Refusal.future_day(date_of(10))
+  expect ledger == firm(["ann"])
+  _ = ledger.disclose("ann", "acme", date_of(10), on_day(10))
+}
+
+test "a repeated disclosure adds nothing, and an earlier date shortens nothing" {
+  var ledger = firm(["ann", "bob", "cat"])
+  last_seen = each(none, date_of(10))
+  first = ledger.disclose("ann", "acme", last_seen, on_day(20))
+  expect ledger.disclose("ann", "acme", last_seen, on_day(30)) == first
+  expect ledger.history == [first]
+
+  earlier = ledger.disclose("ann", "acme", date_of(0), on_day(30))
+  expect ledger.history == [first, earlier]
+  expect ledger.claim_packet("ann", "globex-1", on_day(100)) fails Refusal.barred_outside(
+    _, _, _, _,
+  )
+}
+
+test "a disclosure is recorded for someone who is barred, retired or a last reviewer" {
+  var ledger = firm(["ann", "bob", "cat"])
+  now = on_day(0)
+  ledger.retire("cat")
+  ledger.claim_packet("ann", "globex-1", now)
+  (analyst, company): (Name, Name) = each(("ann", "acme"), ("bob", "globex"), ("cat", "acme"))
+  disclosure = ledger.disclose(analyst, company, each(none, date_of(0), date_of(-500)), now)
+  expect ledger.history.size == 2 and ledger.history[1] == disclosure
+}
+
+test "a disclosure gives no right to papers, and doesn't keep her from retiring" {
+  var ledger = firm(["ann"])
+  _ = ledger.disclose("ann", "acme", none, on_day(0))
+  expect ledger.check_may_read("ann", "acme-1", on_day(0)) fails Refusal.not_holder("ann", "acme-1")
+  ledger.retire("ann")
+}
+
+test "a disclosure stops her reading or finishing a rival's packet, but not returning it" {
+  var ledger = firm(["ann", "bob", "cat"])
+  now = on_day(0)
+  ledger.claim_packet("ann", "globex-1", now)
+  _ = ledger.disclose("ann", "acme", none, now)
+  barred = Refusal.barred_outside("ann", "globex", "acme", none)
+  expect ledger.check_may_read("ann", "globex-1", now) fails barred
+  expect ledger.close_claim("ann", "globex-1", :finished, now) fails barred
+  ledger.close_claim("ann", "globex-1", :returned, now)
+}
+
+test "a refusal names a disclosure only if its bar ends last" {
+  var ledger = firm(["ann", "bob"])
+  ledger.claim_packet("ann", "acme-1", on_day(0))
+  ledger.close_claim("ann", "acme-1", :finished, on_day(10) + 1h)
+  _ = ledger.disclose("ann", "initech", date_of(9), on_day(20))
+  expect ledger.claim_packet("ann", "globex-1", on_day(20)) fails Refusal.barred(
+    "ann",
+    "globex",
+    "acme-1",
+    on_day(100) + 1h,
+  )
+  _ = ledger.disclose("ann", "initech", date_of(10), on_day(20))
+  expect ledger.claim_packet("ann", "globex-1", on_day(20)) fails Refusal.barred_outside(
+    "ann",
+    "globex",
+    "initech",
+    on_day(101),
+  )
+}
+
+test "a disclosure of any day reads back as it was saved" (last_seen: time.Date?) {
+  var ledger = firm(["ann"])
+  _ = ledger.disclose("ann", "acme", last_seen, last_seen?.start_of_day() else on_day(0))
+  expect json.decode_saved<Ledger>(json.encode(ledger)) == ledger
+}
+
+test "a saved disclosure isn't read if its company is unknown, or its times aren't its day's" {
+  var ledger = firm(["ann"])
+  _ = ledger.disclose("ann", "acme", date_of(0), on_day(5))
+  (right, wrong) = each((`"acme","opened"`, `"acm","opened"`), ("01-02T00", "01-01T00"))
+  expect json.try_decode<Ledger>(json.encode(ledger).replace(right, wrong)) is none
+}

@@ -192,7 +192,7 @@ fn declare(edit ledger: Ledger, edit model: Model, a: Firm, b: Firm) {
     .map(
       sight => (
         sight.who.id,
-        name_of(sight.packet),
+        some(name_of(sight.packet)),
         [a, b].all(firm => model.has_seen(sight.who, firm)),
       )
     )
@@ -205,7 +205,8 @@ fn declare(edit ledger: Ledger, edit model: Model, a: Firm, b: Firm) {
     reports.rivalry(ledger, a.id, b.id, model.now()).lines().filter(line => line.starts_with(" "))
   left = model.packets().filter(packet => model.gap(packet) is not none)
   expect rows.size == expected.size + left.size
-  for at, (analyst, packet, is_conflict) in expected {
+  for at, (analyst, name, is_conflict) in expected {
+    packet = name else panic("the model has only claims")
     expect rows[at].words().list()[..2] == [analyst, packet]
     expect rows[at].contains("CONFLICT") == is_conflict
     expect rows[at].ends_with(if ledger.packets[packet].company == a.id { b.id } else { a.id })

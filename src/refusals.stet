@@ -1,4 +1,5 @@
 // The reasons that the desk turns a request down. A refusal changes nothing.
+import time
 
 pub type Refusal =
   | unknown_company(Text)
@@ -17,8 +18,11 @@ pub type Refusal =
   | not_holder(analyst: Text, packet: Text)
   // `until` is none while she still holds the packet that she has seen.
   | barred(analyst: Text, company: Text, seen: Text, until: Moment?)
+  // The same, by a disclosure. `seen` is its company, and `until` is none while it's ongoing.
+  | barred_outside(analyst: Text, company: Text, seen: Text, until: Moment?)
   | last_reviewer(analyst: Text, packet: Text)
   | nothing_to_claim(Text)
+  | future_day(time.Date)
 
 pub fn Refusal.message(self) -> Text {
   match self {
@@ -40,7 +44,12 @@ pub fn Refusal.message(self) -> Text {
       "{analyst} is barred from {company} while holding {seen}"
     :barred(analyst, company, seen, some(until)) =>
       "{analyst} is barred from {company} until {until}, having seen {seen}"
+    :barred_outside(analyst, company, seen, none) =>
+      "{analyst} is barred from {company} while having access to {seen} outside the desk"
+    :barred_outside(analyst, company, seen, some(until)) =>
+      "{analyst} is barred from {company} until {until}, having seen {seen} outside the desk"
     :last_reviewer(analyst, packet) => "{analyst} is the last eligible reviewer for {packet}"
     :nothing_to_claim(analyst) => "no packet that {analyst} may review is waiting"
+    :future_day(day) => "{day} is after today, in UTC"
   }
 }

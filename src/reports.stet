@@ -13,8 +13,10 @@ fn section(title: Str, rows: [List<Text>]) -> Text {
   text
 }
 
+fn packet_name(entry: Exposure) -> Text { entry.packet else "(outside)" }
+
 fn standing(ledger: Ledger, entry: Exposure, now: Moment) -> Text {
-  closed = entry.closed else return "held"
+  closed = entry.closed else return if entry.is_disclosure() { "ongoing" } else { "held" }
   end = closed + ledger.period
   if ledger.is_binding(entry, now) { "bars rivals until {end}" } else { "bar ended {end}" }
 }
@@ -29,12 +31,13 @@ pub fn gaps(ledger: Ledger, now: Moment) -> Text { gaps_section(Staffing(ledger,
 pub fn rivalry(ledger: Ledger, first: Name, second: Name, now: Moment) -> Text {
   staffing = Staffing(ledger, now)
   var rows = List<List<Text>>()
-  for affected in staffing.affected_claims(first, second) {
+  all_affected = staffing.affected_claims(first, second)
+  for affected in all_affected.sorted_by(affected => affected.entry.is_disclosure()) {
     entry = affected.entry
     effect = if affected.is_conflict { "CONFLICT: also tied to" } else { "barred from" }
     rows.push([
       entry.analyst,
-      entry.packet,
+      packet_name(entry),
       standing(ledger, entry, now),
       "{effect} {affected.rival}",
     ])
@@ -43,22 +46,26 @@ pub fn rivalry(ledger: Ledger, first: Name, second: Name, now: Moment) -> Text {
   "{first} and {second} are rivals.\n" + section("Affected claims", rows) + gaps_section(staffing)
 }
 
-// Every claim that the analyst has ever made.
+fn beginning(entry: Exposure) -> Text {
+  if entry.last_seen is some(day) { return "last seen {day}" }
+  if entry.is_disclosure() { "since {entry.opened}" } else { "claimed {entry.opened}" }
+}
+
+// The claims come first and then the disclosures, each in the order given.
+fn history_rows(ledger: Ledger, entries: [Exposure], now: Moment) -> List<List<Text>> {
+  entries.sorted_by(entry => entry.is_disclosure()).map(entry => [
+    packet_name(entry),
+    entry.company,
+    beginning(entry),
+    standing(ledger, entry, now),
+  ])
+}
+
+// Every claim that the analyst has ever made, and all of her disclosures.
 pub fn history(ledger: Ledger, analyst: Name, now: Moment) -> Text {
   if not ledger.analysts.has(analyst) { fail Refusal.unknown_analyst(analyst) }
-  var rows = List<List<Text>>()
-  for entry in ledger.history {
-    if entry.analyst == analyst {
-      rows.push([
-        entry.packet,
-        entry.company,
-        "claimed {entry.opened}",
-        standing(ledger, entry, now),
-      ])
-    }
-  }
-
-  section("Claims by {analyst}", rows)
+  hers = ledger.history.filter(entry => entry.analyst == analyst)
+  section("Claims by {analyst}", history_rows(ledger, hers, now))
 }
 
 pub fn status(ledger: Ledger, now: Moment) -> Text {

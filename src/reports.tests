@@ -94,3 +94,43 @@ test "the status shows the whole desk" {
 
     """
 }
+
+// The disclosures are recorded before Ann's last claim, and not in the order of their dates.
+fn outside_work() -> Ledger {
+  var ledger = Ledger.new(24h)
+  ledger.add_company("acme")
+  ledger.add_company("globex")
+  ledger.enroll("ann", none)
+  ledger.enroll("bob", none)
+  ledger.add_packet("globex-1", "globex")
+  _ = ledger.disclose("ann", "acme", time.date(start), start + 1h)
+  _ = ledger.disclose("bob", "globex", none, start + 1h)
+  _ = ledger.disclose("ann", "globex", time.date(start - 48h), start + 1h)
+  ledger.claim_packet("ann", "globex-1", start + 2h)
+  ledger.declare_rivals("acme", "globex")
+  ledger
+}
+
+test "a history has her own disclosures after her claims, in the order recorded" {
+  expect history(outside_work(), "ann", start + 3h) == """
+    Claims by ann:
+      globex-1   globex  claimed 1970-01-01T02:00:00.000Z  held
+      (outside)  acme    last seen 1970-01-01              bars rivals until 1970-01-03T00:00:00.000Z
+      (outside)  globex  last seen 1969-12-30              bar ended 1970-01-01T00:00:00.000Z
+
+    """
+  expect history(outside_work(), "bob", start + 3h)
+    == "Claims by bob:\n  (outside)  globex  since 1970-01-01T01:00:00.000Z  ongoing\n"
+}
+
+test "a new rivalry lists the disclosures that still bar rivals, and counts them as conflicts" {
+  expect rivalry(outside_work(), "acme", "globex", start + 3h) == """
+    acme and globex are rivals.
+    Affected claims:
+      ann  globex-1   held                                        CONFLICT: also tied to acme
+      ann  (outside)  bars rivals until 1970-01-03T00:00:00.000Z  CONFLICT: also tied to globex
+      bob  (outside)  ongoing                                     barred from acme
+    Work left without anyone: none
+
+    """
+}

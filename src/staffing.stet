@@ -7,8 +7,8 @@ import ./ledger {
 import ./names { Name }
 import ./refusals { Refusal }
 
-// The people around one company. `tied` have a binding claim on it, and `eligible` may take its
-// packets.
+// The people around one company. `tied` have a binding claim or disclosure on it, and `eligible`
+// may take its packets.
 data Pool { tied: Set<Name>, eligible: Set<Name>, has_waiting: Bool }
 
 // The ledger at one moment, indexed so that no question has to go through the history again.
@@ -241,7 +241,7 @@ pub table Gap | explanation: Str {
   stuck       | "stuck: everyone eligible is a rival packet's last reviewer"
 }
 
-// Whether the packet is waiting, or its holder has been barred from it by a new rivalry.
+// Whether the packet is waiting, or its holder has been barred from it since her claim.
 fn Staffing.needs_someone(self, packet: Packet) -> Bool {
   match packet.stage {
     :waiting => true
@@ -414,10 +414,10 @@ fn Staffing.is_harmless(self, tie: Tie, needy: Set<Name>) -> Bool {
     and not near.any(company => needy.has(company) and @loses_last_taker(tie, company))
 }
 
-// A claim that bars its analyst from `rival`. It's a conflict if she's tied to that company too.
+// An exposure that bars its analyst from `rival`. It's a conflict if she's tied to that one too.
 pub data Affected { entry: Exposure, rival: Name, is_conflict: Bool }
 
-// Returns the binding claims on either of two rivals, oldest first.
+// Returns the binding claims and disclosures on either of two rivals, in the order recorded.
 pub fn Staffing.affected_claims(self, first: Name, second: Name) -> List<Affected> {
   claim result.map(found => found.entry) == @ledger.history.filter(entry => {
     (entry.company == first or entry.company == second) and still_binds(@ledger, entry, @now)

@@ -174,3 +174,13 @@ test "there's nothing to choose for a stranger, or from an empty queue" {
   expect Staffing(ledger, now).best_packet("ann") fails Refusal.nothing_to_claim("ann")
   expect Staffing(ledger, now).best_packet("eve") fails Refusal.unknown_analyst("eve")
 }
+
+test "a disclosure ties an analyst to its company for the choice, as a claim does" {
+  var ledger = firm(["ann", "bob"], ["globex-1", "acme-1", "initech-1"], [])
+  _ = ledger.disclose("ann", "acme", none, now)
+  _ = ledger.disclose("ann", "globex", none, now)
+  _ = ledger.disclose("bob", "globex", none, now)
+  ledger.enroll("cat", none)
+  expect Staffing(ledger, now).best_packet("ann") == "acme-1"
+  expect Staffing(ledger, now).best_packet("cat") == "initech-1"
+}
