@@ -16,10 +16,7 @@ pub data Packet { company: Name, stage: Stage }
 
 // One analyst's exposure to one company, by a claim on a packet or, with no packet, by a
 // disclosure. `closed` is when she returned or finished the packet, or her access outside the desk
-// ended.
-//
-// Disclosures share the claims' list so that every rule about ties covers both. It also makes a
-// program from before disclosures refuse a ledger that has one, where it would drop a new list.
+// ended. The two share one list so that every rule about ties covers both.
 pub data Exposure {
   analyst: Name,
   packet: Name?,
@@ -531,5 +528,16 @@ fn Ledger.find_disclosure(self, analyst: Str, company: Str, last_seen: time.Date
       and entry.company == company
       and entry.last_seen == last_seen
       and (last_seen is not none or entry.closed is none)
+  })
+}
+
+// Returns her claims and disclosures on the company's rivals that were ever in force along with
+// this one, in the order recorded.
+pub fn Ledger.clashes(self, disclosure: Exposure) -> List<Exposure> {
+  @history.filter(entry => {
+    entry.analyst == disclosure.analyst
+      and @are_rivals(disclosure.company, entry.company)
+      and @is_binding(entry, disclosure.opened)
+      and @is_binding(disclosure, entry.opened)
   })
 }

@@ -4,6 +4,7 @@ import error
 import io
 import settings
 import system
+import time
 import ./bundle
 import ./client
 import ./desk
@@ -55,6 +56,7 @@ type Command =
   | rivals(company: Name, other: Name)  // declare a rivalry, and list what it affects
   | enroll(analyst: Name, Account)  // add an analyst, bring her back, or give her an account
   | retire(analyst: Name)  // stop counting an analyst as a reviewer
+  | disclose(analyst: Name, company: Name, Access)  // record what she has seen outside the desk
   | add_packet(packet: Name, company: Name, folder: cli.File)  // queue a copy of a folder
   | withdraw(packet: Name)  // take a waiting packet out of the queue
   | status  // show the companies, analysts and packets
@@ -63,7 +65,7 @@ type Command =
   | fetch(packet: Name, Delivery)  // get another copy of a packet that you hold
   | return_packet(packet: Name, Asker)  // give a packet back unfinished
   | finish(packet: Name, Asker)  // say that a packet's review is done
-  | history(Asker)  // list all of your claims
+  | history(Asker)  // list all of your claims and disclosures
 
 data Setup {
   period: GivenPeriod,  // how long a claim bars rivals after it ends, such as 90d
@@ -72,6 +74,11 @@ data Setup {
 data Account {
   uid: UserId?,  // her Linux user ID
 }
+
+data Access {
+  last_seen: time.Date?,  // the last day on which she saw the company's papers, in UTC
+  ongoing: Bool,          // she still has access to them
+} where ongoing == (last_seen is none), "give either --last-seen or --ongoing"
 
 data Asker {
   analyst: Name?,  // the analyst whom the officer acts for
@@ -85,6 +92,7 @@ data Delivery {
 Options is cli.Cli { desk as "--desk FOLDER", command as "COMMAND" }
 Command is cli.Cli { claim_packet as "claim", return_packet as "return" }
 Setup is cli.Cli { period as "--period TIME" }
+Access is cli.Cli { last_seen as "--last-seen YYYY-MM-DD" }
 Asker is cli.Cli { analyst as "--for ANALYST" }
 Delivery is cli.Cli { into as "--into FOLDER", analyst as "--for ANALYST" }
 
@@ -110,6 +118,10 @@ fn run(folder: Path, command: Command) -> Text {
     :retire(analyst) => desk.change(folder, (edit ledger, now) => {
       ledger.retire(analyst)
       reports.gaps(ledger, now)
+    })
+    :disclose(analyst, company, access) => desk.change(folder, (edit ledger, now) => {
+      disclosure = ledger.disclose(analyst, company, access.last_seen, now)
+      reports.disclosure(ledger, disclosure, now)
     })
     :add_packet(packet, company, papers) => {
       desk.add_packet(folder, packet, company, papers.path())

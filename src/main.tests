@@ -5,6 +5,7 @@ import sim
 import sockets { Credentials, Sockets }
 import system
 import tasks
+import time
 import server/scenarios {
   CommandResult, check_all_or_nothing, check_concurrent, main_host, power_loss, read_file,
   read_file_bytes, remove_file, run_command, HostProcess, becomes_true, start_command, wait,
@@ -489,6 +490,7 @@ test "even root can't use a desk that another account owns" with scenarios {
       "status",
       "serve",
       "enroll eve",
+      "disclose bob globex --ongoing",
       "add-packet acme-2 acme in/acme",
       "history --for bob",
       "return acme-1 --for bob",
@@ -663,6 +665,7 @@ test "no command uses a desk whose way has been opened up, and it keeps its hist
       "rivals acme globex",
       "enroll eve",
       "retire cat",
+      "disclose bob globex --ongoing",
       "add-packet acme-2 acme in/acme",
       "withdraw globex-1",
       "history --for bob",
@@ -861,5 +864,70 @@ test "the service fails while a folder above the desk is open, and then carries 
     make_folder("/here", 0o755)
     expect ok("history") == history
     expect is_refused("claim globex-1 --into out", "barred")
+  })
+}
+
+fn today() -> time.Date { time.date(Clock.now()) }
+
+test "a disclosure keeps a rival's papers from her, until a period after its day" with scenarios {
+  with_packets(() => {
+    end = today().start_of_day() + 24h * 91
+    report = ok("disclose bob acme --last-seen {today()}")
+    expect report == """
+      Disclosed for bob: acme, bars rivals until {end}
+      Clashes: none
+      Work left without anyone: none
+
+      """
+    saved = read_file(ledger_file)
+    expect ok("disclose bob acme --last-seen {today()}") == report
+    expect read_file(ledger_file) == saved
+
+    expect run_command("fetch acme-1 --for bob --into out") == refusal("bob doesn't hold acme-1")
+    wait(end - Clock.now() - 1m)
+    expect run_command("claim globex-1 --for bob --into out")
+      == refusal("bob is barred from globex until {end}, having seen acme outside the desk")
+    wait(1m)
+    expect ok("claim globex-1 --for bob --into out") == "globex-1\n"
+  })
+}
+
+test "the service keeps to a disclosure, and shows an analyst only her own" with scenarios {
+  with_packets(() => {
+    _ = start_service()
+    _ = ok("claim globex-1 --into first")
+    _ = ok("disclose bob globex --ongoing")
+    expect not ok("history").contains("(outside)")
+
+    _ = ok("disclose ann acme --ongoing")
+    expect ok("history").count("(outside)") == 1
+    expect run_command(each("fetch globex-1 --into out", "finish globex-1"))
+      == refusal("ann is barred from globex while having access to acme outside the desk")
+    expect ok("status").contains("held by ann, in CONFLICT")
+    _ = ok("return globex-1")
+  })
+}
+
+test "a disclosure that's refused or mistyped changes nothing" with scenarios {
+  with_desk(() => {
+    saved = read_file(ledger_file)
+    tomorrow = time.date(Clock.now() + 24h)
+    expect run_command("disclose eve acme --ongoing") == refusal("there is no analyst named eve")
+    expect run_command("disclose bob acm --ongoing") == refusal("there is no company named acm")
+    expect run_command("disclose bob acme --last-seen {tomorrow}")
+      == refusal("{tomorrow} is after today, in UTC")
+
+    for options in ["", "--ongoing --last-seen {today()}", "--last-seen"] {
+      expect run_command("disclose bob acme {options}").exit_code == 2
+    }
+
+    for date in [
+      "", "1969-02-29", "1969-11-31", "1969-13-01", "1969-00-10", "1969-1-5", "69-11-30",
+      "19691130", "1969/11/30", "1969-11-30T00:00:00Z", " 1969-11-30", "+969-11-30", "today",
+    ] {
+      expect run_command("disclose bob acme --last-seen '{date}'").exit_code == 2
+    }
+
+    expect read_file(ledger_file) == saved
   })
 }

@@ -68,6 +68,12 @@ pub fn history(ledger: Ledger, analyst: Name, now: Moment) -> Text {
   section("Claims by {analyst}", history_rows(ledger, hers, now))
 }
 
+pub fn disclosure(ledger: Ledger, entry: Exposure, now: Moment) -> Text {
+  "Disclosed for {entry.analyst}: {entry.company}, {standing(ledger, entry, now)}\n"
+    + section("Clashes", history_rows(ledger, ledger.clashes(entry), now))
+    + gaps(ledger, now)
+}
+
 pub fn status(ledger: Ledger, now: Moment) -> Text {
   staffing = Staffing(ledger, now)
   var companies = List<List<Text>>(), analysts = List<List<Text>>(), packets = List<List<Text>>()

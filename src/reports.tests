@@ -134,3 +134,21 @@ test "a new rivalry lists the disclosures that still bar rivals, and counts them
 
     """
 }
+
+test "a disclosure's report has her clashing claims before her clashing disclosures" {
+  var ledger = outside_work()
+  entry = ledger.disclose("ann", "acme", time.date(start - 24h), start + 3h)
+  ledger.add_company("initech")
+  ledger.add_packet("initech-1", "initech")
+  ledger.claim_packet("ann", "initech-1", start + 3h)
+  ledger.declare_rivals("acme", "initech")
+  expect disclosure(ledger, entry, start + 4h) == """
+    Disclosed for ann: acme, bars rivals until 1970-01-02T00:00:00.000Z
+    Clashes:
+      globex-1   globex   claimed 1970-01-01T02:00:00.000Z  held
+      initech-1  initech  claimed 1970-01-01T03:00:00.000Z  held
+      (outside)  globex   last seen 1969-12-30              bar ended 1970-01-01T00:00:00.000Z
+    Work left without anyone: none
+
+    """
+}
