@@ -28,6 +28,9 @@ pub data Exposure {
 
 pub fn Exposure.is_disclosure(self) -> Bool { @packet is none }
 
+// Starts the barred period. If the clock has been set back, that still isn't before it was opened.
+fn Exposure.close(edit self, now: Moment) { @closed = max(now, @opened) }
+
 pub type Outcome = returned | finished
 
 pub type Ledger {
@@ -488,9 +491,7 @@ pub fn Ledger.close_claim(edit self, analyst: Name, name: Name, outcome: Outcome
   }
 
   @packets[name] = Packet { company: @history[at].company, stage }
-
-  // If the clock has been set back, the period still can't start before the claim did.
-  @history[at].closed = max(now, @history[at].opened)
+  @history[at].close(now)
 }
 
 fn Ledger.check_known(self, analyst: Str, company: Str) {
@@ -517,6 +518,13 @@ pub fn Ledger.disclose(
   disclosure = Exposure { analyst, packet: none, company, opened, closed, last_seen }
   @history.push(disclosure)
   disclosure
+}
+
+// Ends her ongoing disclosure, which starts its barred period.
+pub fn Ledger.end_access(edit self, analyst: Name, company: Name, now: Moment) {
+  @check_known(analyst, company)
+  at = @find_disclosure(analyst, company, none) else fail Refusal.no_access(analyst, company)
+  @history[at].close(now)
 }
 
 // Returns the position in the history of her disclosure for this day or, with no day, of the one

@@ -335,3 +335,45 @@ test "only her own claims and disclosures on rivals clash" {
   disclosure = ledger.disclose("ann", "acme", none, now)
   expect ledger.clashes(disclosure) == [rival]
 }
+
+test "ending her access starts its period, but not before the disclosure began" {
+  var ledger = firm(["ann", "bob", "cat"])
+  _ = ledger.disclose("ann", "acme", none, on_day(500))
+  (ended, until) = each((on_day(510), on_day(600)), (on_day(0), on_day(590)))
+  ledger.end_access("ann", "acme", ended)
+  expect ledger.claim_packet("ann", "globex-1", until - 1us) fails Refusal.barred_outside(
+    "ann",
+    "globex",
+    "acme",
+    until,
+  )
+  ledger.claim_packet("ann", "globex-1", until)
+}
+
+test "only her own ongoing disclosure on that company can be ended, and only once" {
+  var ledger = firm(["ann", "bob", "cat"])
+  now = on_day(0)
+  ledger.claim_packet("ann", "acme-1", now)
+  _ = ledger.disclose("ann", "acme", date_of(0), now)
+  _ = ledger.disclose("ann", "initech", none, now)
+  _ = ledger.disclose("bob", "acme", none, now)
+  before = copy ledger
+  expect ledger.end_access("ann", "acme", now) fails Refusal.no_access("ann", "acme")
+  expect ledger.end_access("eve", "acme", now) fails Refusal.unknown_analyst("eve")
+  expect ledger.end_access("ann", "acm", now) fails Refusal.unknown_company("acm")
+  expect ledger == before
+
+  ledger.retire("bob")
+  ledger.end_access("bob", "acme", now)
+  expect ledger.end_access("bob", "acme", on_day(1)) fails Refusal.no_access("bob", "acme")
+}
+
+test "access that begins again is a new disclosure, and leaves the old one's dates" {
+  var ledger = firm(["ann"])
+  _ = ledger.disclose("ann", "acme", none, on_day(0))
+  ledger.end_access("ann", "acme", on_day(1))
+  _ = ledger.disclose("ann", "acme", none, on_day(2))
+  ledger.end_access("ann", "acme", on_day(3))
+  expect ledger.history.map(entry => (entry.opened, entry.closed))
+    == [(on_day(0), on_day(1)), (on_day(2), on_day(3))]
+}

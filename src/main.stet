@@ -57,6 +57,7 @@ type Command =
   | enroll(analyst: Name, Account)  // add an analyst, bring her back, or give her an account
   | retire(analyst: Name)  // stop counting an analyst as a reviewer
   | disclose(analyst: Name, company: Name, Access)  // record what she has seen outside the desk
+  | end_access(analyst: Name, company: Name)  // end an ongoing disclosure, and start its period
   | add_packet(packet: Name, company: Name, folder: cli.File)  // queue a copy of a folder
   | withdraw(packet: Name)  // take a waiting packet out of the queue
   | status  // show the companies, analysts and packets
@@ -122,6 +123,10 @@ fn run(folder: Path, command: Command) -> Text {
     :disclose(analyst, company, access) => desk.change(folder, (edit ledger, now) => {
       disclosure = ledger.disclose(analyst, company, access.last_seen, now)
       reports.disclosure(ledger, disclosure, now)
+    })
+    :end_access(analyst, company) => desk.change(folder, (edit ledger, now) => {
+      ledger.end_access(analyst, company, now)
+      ""
     })
     :add_packet(packet, company, papers) => {
       desk.add_packet(folder, packet, company, papers.path())

@@ -491,6 +491,7 @@ test "even root can't use a desk that another account owns" with scenarios {
       "serve",
       "enroll eve",
       "disclose bob globex --ongoing",
+      "end-access bob globex",
       "add-packet acme-2 acme in/acme",
       "history --for bob",
       "return acme-1 --for bob",
@@ -666,6 +667,7 @@ test "no command uses a desk whose way has been opened up, and it keeps its hist
       "enroll eve",
       "retire cat",
       "disclose bob globex --ongoing",
+      "end-access bob globex",
       "add-packet acme-2 acme in/acme",
       "withdraw globex-1",
       "history --for bob",
@@ -929,5 +931,23 @@ test "a disclosure that's refused or mistyped changes nothing" with scenarios {
     }
 
     expect read_file(ledger_file) == saved
+  })
+}
+
+test "an ongoing disclosure bars rivals until a period after her access ends" with scenarios {
+  with_packets(() => {
+    _ = ok("disclose bob acme --ongoing")
+    since = ok("history --for bob").trim_suffix("ongoing\n")
+    expect since.starts_with("Claims by bob:\n  (outside)  acme  since {today()}T")
+    wait(24h * 400)
+    expect ok("end-access bob acme") == ""
+    expect run_command("end-access bob acme") == refusal("bob has no ongoing disclosure on acme")
+
+    wait(24h * 90 - 1m)
+    expect is_refused("claim globex-1 --for bob --into out", "having seen acme outside the desk")
+    expect ok("history --for bob").starts_with("{since}bars rivals until ")
+    wait(1m)
+    expect ok("history --for bob").starts_with("{since}bar ended ")
+    expect ok("claim globex-1 --for bob --into out") == "globex-1\n"
   })
 }

@@ -23,6 +23,7 @@ pub type Refusal =
   | last_reviewer(analyst: Text, packet: Text)
   | nothing_to_claim(Text)
   | future_day(time.Date)
+  | no_access(analyst: Text, company: Text)
 
 pub fn Refusal.message(self) -> Text {
   match self {
@@ -51,5 +52,6 @@ pub fn Refusal.message(self) -> Text {
     :last_reviewer(analyst, packet) => "{analyst} is the last eligible reviewer for {packet}"
     :nothing_to_claim(analyst) => "no packet that {analyst} may review is waiting"
     :future_day(day) => "{day} is after today, in UTC"
+    :no_access(analyst, company) => "{analyst} has no ongoing disclosure on {company}"
   }
 }
