@@ -106,7 +106,15 @@ pub fn status(ledger: Ledger, now: Moment) -> Text {
     + section("Companies", companies)
     + section("Analysts", analysts)
     + section("Packets", packets)
+    + disclosures_section(ledger, now)
     + gaps_section(staffing)
+}
+
+fn disclosures_section(ledger: Ledger, now: Moment) -> Text {
+  rows: List<List<Text>> = ledger.history
+    .filter(entry => entry.is_disclosure() and ledger.is_binding(entry, now))
+    .map(entry => [entry.analyst, entry.company, standing(ledger, entry, now)])
+  if rows.is_empty() { "" } else { section("Disclosures", rows) }
 }
 
 fn period(length: Duration) -> Text {

@@ -152,3 +152,20 @@ test "a disclosure's report has her clashing claims before her clashing disclosu
 
     """
 }
+
+test "the status lists the disclosures that still bar rivals, if there are any" {
+  var ledger = outside_work()
+  expect status(ledger, start + 3h).ends_with("""
+    Packets:
+      globex-1  globex  held by ann, in CONFLICT
+    Disclosures:
+      ann  acme    bars rivals until 1970-01-03T00:00:00.000Z
+      bob  globex  ongoing
+    Work left without anyone: none
+
+    """)
+
+  ledger.end_access("bob", "globex", start + 24h)
+  expect status(ledger, start + 48h)
+    .ends_with("Packets:\n  globex-1  globex  held by ann\nWork left without anyone: none\n")
+}
