@@ -951,3 +951,110 @@ test "an ongoing disclosure bars rivals until a period after her access ends" wi
     expect ok("claim globex-1 --for bob --into out") == "globex-1\n"
   })
 }
+
+// A ledger as the program saved it before there were disclosures.
+const older_ledger = [
+  `{"period":315360000,"rivals":{"acme":["globex"],"globex":["acme"],"initech":[]},`,
+  `"analysts":{"ann":{"is_retired":false},"bob":{"is_retired":false},"cy":{"is_retired":true}},`,
+  `"packets":{"globex-0":{"company":"globex","stage":"finished"},`,
+  `"initech-1":{"company":"initech","stage":"finished"},`,
+  `"globex-1":{"company":"globex","stage":{"held":2}},`,
+  `"acme-1":{"company":"acme","stage":"waiting"}},`,
+  `"history":[{"analyst":"cy","packet":"globex-0","company":"globex",`,
+  `"opened":"2010-03-01T09:00:00.000Z","closed":"2010-03-05T18:00:00.000Z"},`,
+  `{"analyst":"bob","packet":"initech-1","company":"initech",`,
+  `"opened":"2026-10-01T09:00:00.000Z","closed":"2026-10-05T18:00:00.000Z"},`,
+  `{"analyst":"ann","packet":"globex-1","company":"globex","opened":"2026-12-01T09:00:00.000Z"}]}`,
+].join("")
+
+fn with_older_desk(scene: fn()) {
+  with_machine(() => {
+    day = time.Date { year: 2027, month: 1, day: 9 }
+    wait(day.start_of_day() - Clock.now())
+    _ = ok("init --period 3650d")
+    write_file(ledger_file, older_ledger)
+    scene()
+  })
+}
+
+test "a desk with no disclosures is saved just as it was before" with scenarios {
+  with_older_desk(() => {
+    _ = ok("rivals acme globex")
+    expect read_file(ledger_file) == older_ledger
+  })
+}
+
+test "the officer records disclosures on an older desk" with scenarios {
+  with_older_desk(() => {
+    expect ok("disclose ann acme --last-seen 2026-11-30") == """
+      Disclosed for ann: acme, bars rivals until 2036-11-28T00:00:00.000Z
+      Clashes:
+        globex-1  globex  claimed 2026-12-01T09:00:00.000Z  held
+      Work left without anyone:
+        globex-1  stuck: everyone eligible is a rival packet's last reviewer
+
+      """
+
+    expect is_refused("finish globex-1 --for ann", "2036-11-28T00:00:00.000Z")
+
+    expect ok("disclose cy acme --last-seen 2009-06-30") == """
+      Disclosed for cy: acme, bar ended 2019-06-29T00:00:00.000Z
+      Clashes:
+        globex-0  globex  claimed 2010-03-01T09:00:00.000Z  bar ended 2020-03-02T18:00:00.000Z
+      Work left without anyone:
+        globex-1  stuck: everyone eligible is a rival packet's last reviewer
+
+      """
+
+    expect ok("disclose bob globex --ongoing") == """
+      Disclosed for bob: globex, ongoing
+      Clashes: none
+      Work left without anyone:
+        acme-1  nobody is eligible
+
+      """
+
+    expect ok("rivals globex initech") == """
+      globex and initech are rivals.
+      Affected claims:
+        bob  initech-1  bars rivals until 2036-10-02T18:00:00.000Z  CONFLICT: also tied to globex
+        ann  globex-1   held                                        barred from initech
+        bob  (outside)  ongoing                                     CONFLICT: also tied to initech
+      Work left without anyone:
+        globex-1  nobody is eligible
+        acme-1    nobody is eligible
+
+      """
+
+    expect ok("history --for ann") == """
+      Claims by ann:
+        globex-1   globex  claimed 2026-12-01T09:00:00.000Z  held
+        (outside)  acme    last seen 2026-11-30              bars rivals until 2036-11-28T00:00:00.000Z
+
+      """
+
+    expect ok("status") == """
+      Barred period: 3,650 days
+      Companies:
+        acme     0 eligible  rivals: globex
+        globex   0 eligible  rivals: acme, initech
+        initech  0 eligible  rivals: globex
+      Analysts:
+        ann  no account
+        bob  no account
+        cy   no account, retired
+      Packets:
+        globex-0   globex   finished
+        initech-1  initech  finished
+        globex-1   globex   held by ann, in CONFLICT
+        acme-1     acme     waiting
+      Disclosures:
+        ann  acme    bars rivals until 2036-11-28T00:00:00.000Z
+        bob  globex  ongoing
+      Work left without anyone:
+        globex-1  nobody is eligible
+        acme-1    nobody is eligible
+
+      """
+  })
+}
