@@ -1,6 +1,7 @@
 // Compares the ledger and the staffing with a slow model that shares no code with them.
 import json
 import random
+import time
 import ./ledger { Ledger, Outcome }
 import ./names { Name }
 import ./reports
@@ -25,12 +26,13 @@ table Firm | id: Name {
   wonka    | "wonka"
 }
 
-// Packets are numbered. `back` is the day that the analyst gave this one up.
-data Sight { who: Person, packet: Int, back: Int? }
+// Packets are numbered, and a disclosure has none. `back` is the day on which its period starts.
+data Sight { who: Person, firm: Firm, packet: Int?, began: Int, back: Int?, is_dated: Bool = false }
 
 data Model {
   today: Int = 0,
   staff: List<Person> = [],
+  known: Set<Person> = Set(),  // the staff, and those who have retired
   rivalries: Set<(Firm, Firm)> = Set(),
   firms: List<Firm> = [],
   ended: Set<Int> = Set(),  // finished or withdrawn
@@ -40,14 +42,12 @@ data Model {
 fn Model.is_recent(self, sight: Sight) -> Bool { @today < (sight.back else @today) + period_days }
 
 fn Model.has_seen(self, who: Person, firm: Firm) -> Bool {
-  @sights.any(sight => sight.who == who and @firms[sight.packet] == firm and @is_recent(sight))
+  @sights.any(sight => sight.who == who and sight.firm == firm and @is_recent(sight))
 }
 
 fn Model.may_review(self, who: Person, packet: Int) -> Bool {
   @staff.has(who) and not @sights.any(sight => {
-    sight.who == who
-      and @is_recent(sight)
-      and @rivalries.has((@firms[sight.packet], @firms[packet]))
+    sight.who == who and @is_recent(sight) and @rivalries.has((sight.firm, @firms[packet]))
   })
 }
 
@@ -61,7 +61,8 @@ fn Model.packets(self) -> List<Int> { List.filled_by(@firms.size, packet => pack
 fn Model.reviewer_count(self, packet: Int) -> Int { @staff.count(who => @may_review(who, packet)) }
 
 fn Model.after_claim(self, who: Person, packet: Int) -> Model {
-  Model { ..self, sights: @sights + [Sight { who, packet, back: none }] }
+  sight = Sight { who, firm: @firms[packet], packet, began: @today, back: none }
+  Model { ..self, sights: @sights + [sight] }
 }
 
 // Tries the claim on a copy, and looks at what it did to the other packets.
@@ -136,6 +137,23 @@ fn Model.gap(self, packet: Int) -> Gap? {
   if freed.has_someone(packet) { :stuck } else { :nobody }
 }
 
+// The claims, and then the disclosures.
+fn Model.listed(self, is_wanted: fn(Sight) -> Bool) -> List<Sight> {
+  @sights.filter(sight => sight.packet is not none and is_wanted(sight))
+    + @sights.filter(sight => sight.packet is none and is_wanted(sight))
+}
+
+fn Sight.began_before_end_of(self, other: Sight) -> Bool {
+  back = other.back else return true
+  @began < back + period_days
+}
+
+fn Model.find_ongoing(self, who: Person, firm: Firm) -> Int? {
+  @sights.find_where(sight => {
+    sight.who == who and sight.firm == firm and sight.packet is none and sight.back is none
+  })
+}
+
 type Step =
   | add(Firm)
   | rivals(Firm, Firm)
@@ -145,9 +163,44 @@ type Step =
   | withdraw(u8)
   | retire_or_enroll(Person)
   | pass_days(u8)
+  | disclose_dated(Person, Firm, u8)
+  | disclose_ongoing(Person, Firm)
+  | end_access(u8)
 
 fn name_of(packet: Int) -> Name { "{packet}" }
-fn Model.now(self) -> Moment { Moment.epoch() + 24h * @today }
+
+fn Sight.label(self) -> Text {
+  if @packet is some(packet) { "{packet}" } else { "(outside)" }
+}
+
+fn start_of(day: Int) -> Moment { Moment.epoch() + 24h * day }
+fn Model.now(self) -> Moment { start_of(@today) }
+
+fn Model.standing(self, sight: Sight) -> Text {
+  back = sight.back else return if sight.packet is none { "ongoing" } else { "held" }
+  end = start_of(back + period_days)
+  if @is_recent(sight) { "bars rivals until {end}" } else { "bar ended {end}" }
+}
+
+fn Model.history_row(self, sight: Sight) -> Text {
+  began = start_of(sight.began)
+  beginning = match (sight.packet, sight.is_dated) {
+    (some(_), _) => "claimed {began}"
+    (none, true) => "last seen {time.date(began)}"
+    (none, false) => "since {began}"
+  }
+
+  "{sight.label()} {sight.firm.id} {beginning} {@standing(sight)}"
+}
+
+fn Model.gap_rows(self) -> List<Text> {
+  @packets().filter_map(packet => @gap(packet).map(gap => "{packet} {gap.explanation}"))
+}
+
+// The rows of a report's sections, with one space between their words.
+fn rows_of(report: Str) -> List<Text> {
+  report.lines().filter(line => line.starts_with(" ")).map(line => line.words().list().join(" "))
+}
 
 fn works<E>(action: fn() fails E) -> Bool {
   action() catch _ { return false }
@@ -157,7 +210,7 @@ fn works<E>(action: fn() fails E) -> Bool {
 fn claim_named(edit ledger: Ledger, edit model: Model, who: Person, packet: Int) {
   is_allowed = model.may_claim(who, packet)
   expect works(() => ledger.claim_packet(who.id, name_of(packet), model.now())) == is_allowed
-  if is_allowed { model.sights.push(Sight { who, packet, back: none }) }
+  if is_allowed { model = model.after_claim(who, packet) }
 }
 
 // Returns the packet that the staffing names. If she may claim none, it can still name one, for the
@@ -174,8 +227,7 @@ fn checked_choice(ledger: Ledger, model: Model, who: Person) -> Int? {
 }
 
 fn close(edit ledger: Ledger, edit model: Model, at: Int, outcome: Outcome) {
-  Sight { who, packet, back } = model.sights[at]
-  if back is not none { return }
+  Sight { who, packet: some(packet), back: none, .. } = model.sights[at] else return
   is_allowed = outcome is :returned or model.may_review(who, packet)
   expect works(() => ledger.close_claim(who.id, name_of(packet), outcome, model.now()))
     == is_allowed
@@ -187,32 +239,43 @@ fn declare(edit ledger: Ledger, edit model: Model, a: Firm, b: Firm) {
   expect works(() => ledger.declare_rivals(a.id, b.id)) == (a != b)
   if a == b { return }
   model.rivalries.extend([(a, b), (b, a)])
-  expected = model.sights
-    .filter(sight => model.is_recent(sight) and [a, b].has(model.firms[sight.packet]))
-    .map(
-      sight => (
-        sight.who.id,
-        some(name_of(sight.packet)),
-        [a, b].all(firm => model.has_seen(sight.who, firm)),
-      )
-    )
-  affected = Staffing(ledger, model.now()).affected_claims(a.id, b.id)
-  expect affected.map(found => (found.entry.analyst, found.entry.packet, found.is_conflict))
-    == expected
+  expected = model.listed(sight => model.is_recent(sight) and [a, b].has(sight.firm)).map(sight => {
+    is_conflict = [a, b].all(firm => model.has_seen(sight.who, firm))
+    effect = if is_conflict { "CONFLICT: also tied to" } else { "barred from" }
+    rival = if sight.firm == a { b } else { a }
+    "{sight.who.id} {sight.label()} {model.standing(sight)} {effect} {rival.id}"
+  })
 
-  // The report has a row for each of those claims, and then one for each packet that has a gap.
-  rows =
-    reports.rivalry(ledger, a.id, b.id, model.now()).lines().filter(line => line.starts_with(" "))
-  left = model.packets().filter(packet => model.gap(packet) is not none)
-  expect rows.size == expected.size + left.size
-  for at, (analyst, name, is_conflict) in expected {
-    packet = name else panic("the model has only claims")
-    expect rows[at].words().list()[..2] == [analyst, packet]
-    expect rows[at].contains("CONFLICT") == is_conflict
-    expect rows[at].ends_with(if ledger.packets[packet].company == a.id { b.id } else { a.id })
+  expect rows_of(reports.rivalry(ledger, a.id, b.id, model.now())) == expected + model.gap_rows()
+}
+
+// With no day, the disclosure is ongoing.
+fn disclose(edit ledger: Ledger, edit model: Model, who: Person, firm: Firm, day: Int?) {
+  is_allowed = model.known.has(who) and (day else model.today) <= model.today
+  last_seen = day.map(number => time.date(start_of(number)))
+  entry = ledger.disclose(who.id, firm.id, last_seen, model.now()) catch _ {
+    expect not is_allowed
+    return
   }
 
-  for at, packet in left { expect rows[expected.size + at].starts_with("  {packet} ") }
+  expect is_allowed
+  sight = match (day, model.find_ongoing(who, firm)) {
+    (some(began), _) => Sight { who, firm, packet: none, began, back: began + 1, is_dated: true }
+    (none, some(at)) => model.sights[at]
+    (none, none) => Sight { who, firm, packet: none, began: model.today, back: none }
+  }
+
+  if not model.sights.has(sight) { model.sights.push(sight) }
+  clashes = model.listed(other => {
+    other.who == who
+      and model.rivalries.has((firm, other.firm))
+      and other.began_before_end_of(sight)
+      and sight.began_before_end_of(other)
+  })
+
+  report = reports.disclosure(ledger, entry, model.now())
+  expect report.starts_with("Disclosed for {who.id}: {firm.id}, {model.standing(sight)}\n")
+  expect rows_of(report) == clashes.map(other => model.history_row(other)) + model.gap_rows()
 }
 
 fn take_step(edit ledger: Ledger, edit model: Model, step: Step) {
@@ -238,13 +301,26 @@ fn take_step(edit ledger: Ledger, edit model: Model, step: Step) {
     :retire_or_enroll(who) if not model.staff.has(who) => {
       ledger.enroll(who.id, none)
       model.staff.push(who)
+      _ = model.known.add(who)
     }
     :retire_or_enroll(who) => {
-      is_free = not model.sights.any(sight => sight.who == who and sight.back is none)
+      is_free = not model.sights.any(sight => {
+        sight.who == who and sight.packet is not none and sight.back is none
+      })
+
       expect works(() => ledger.retire(who.id)) == is_free
       if is_free { model.staff.retain(other => other != who) }
     }
     :pass_days(days) => model.today += Int(days) % (period_days + 2)
+    :disclose_dated(who, firm, pick) =>
+      disclose(edit ledger, edit model, who, firm, model.today + 1 - Int(pick) % (3 * period_days))
+    :disclose_ongoing(who, firm) => disclose(edit ledger, edit model, who, firm, none)
+    :end_access(pick) => if not model.sights.is_empty() {
+      Sight { who, firm, .. } = model.sights[Int(pick) % model.sights.size]
+      ongoing = model.find_ongoing(who, firm)
+      expect works(() => ledger.end_access(who.id, firm.id, model.now())) == (ongoing is not none)
+      if ongoing is some(at) { model.sights[at].back = model.today }
+    }
   }
 }
 
@@ -264,17 +340,22 @@ fn compare(staff_size: Int, steps: [Step]) {
     for who in model.staff { _ = checked_choice(ledger, model, who) }
   }
 
+  for who in model.known {
+    expect rows_of(reports.history(ledger, who.id, model.now()))
+      == model.listed(sight => sight.who == who).map(sight => model.history_row(sight))
+  }
+
   expect json.decode_saved<Ledger>(json.encode(ledger)) == ledger
 }
 
 test "the desk agrees with the model" (steps: List<Step>) { compare(3, steps) }
 
 // Generated lists are too short to build up many ties, so this draws mostly claims and returns.
-fn draw_step(edit rng: random.Rng, staff_size: Int) -> Step {
+fn draw_step(edit rng: random.Rng, staff_size: Int, has_disclosures: Bool) -> Step {
   who = Person.all[rng.below(staff_size)]
   (firm, other) = (Firm.all[rng.below(Firm.all.size)], Firm.all[rng.below(Firm.all.size)])
   pick = u8(rng.below(256))
-  match rng.below(20) {
+  match rng.below(if has_disclosures { 25 } else { 20 }) {
     0..=1 => :add(firm)
     2..=4 => :rivals(firm, other)
     5..=7 => :claim_named(who, pick)
@@ -283,12 +364,18 @@ fn draw_step(edit rng: random.Rng, staff_size: Int) -> Step {
     15..=16 => :close(pick, :finished)
     17 => :withdraw(pick)
     18 => :retire_or_enroll(who)
-    else => :pass_days(pick)
+    19 => :pass_days(pick)
+    20..=21 => :disclose_dated(who, firm, pick)
+    22 => :disclose_ongoing(who, firm)
+    else => :end_access(pick)
   }
 }
 
 test "the desk agrees with the model over a long run, whether staff are few or many" (seed: u64) {
   var rng = random.new(seed)
   staff_size = rng.between(1, Person.all.size)
-  compare(staff_size, List.filled_by(80, _ => draw_step(edit rng, staff_size)))
+
+  // Disclosures soon bar most people, so there are runs without them too.
+  has_disclosures = each(false, true)
+  compare(staff_size, List.filled_by(80, _ => draw_step(edit rng, staff_size, has_disclosures)))
 }
