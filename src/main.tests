@@ -1058,3 +1058,62 @@ test "the officer records disclosures on an older desk" with scenarios {
       """
   })
 }
+
+fn either_access() -> Text { each("--ongoing", "--last-seen {today()}") }
+
+test "a disclosure is recorded whole or not at all" with scenarios {
+  with_desk(() => check_all_or_nothing("disclose bob acme {either_access()}", reads: ["status"]))
+}
+
+test "whatever fails, a disclosure that was reported is kept, even if it was a repeat"
+    with scenarios {
+  with_packets(() => {
+    command = "disclose bob acme {either_access()}"
+    var report = simulate(() => run_command(command)).stdout
+    if each(false, true) { report = ok(command) }
+    power_loss()
+    recorded = ok("history --for bob").count("(outside)")
+    expect recorded == 1 or (recorded == 0 and report == "")
+    expect is_refused("claim globex-1 --for bob --into out", "barred") == (recorded == 1)
+  })
+}
+
+test "whatever fails as her access ends, the bar stays, and so does its beginning" with scenarios {
+  with_packets(() => {
+    _ = ok("disclose bob acme --ongoing")
+    since = ok("history --for bob").trim_suffix("ongoing\n")
+    wait(24h * 400)
+    outcome = simulate(() => run_command("end-access bob acme"))
+    power_loss()
+    history = ok("history --for bob")
+    expect history.starts_with(since)
+    if outcome.exit_code == 0 { expect history.contains("bars rivals until") }
+    expect is_refused("claim globex-1 --for bob --into out", "barred")
+  })
+}
+
+test "a claim that races a disclosure on a rival is refused, or else reported as a clash"
+    with scenarios {
+  with_packets(() => {
+    _ = start_service()
+    commands = [
+      "disclose ann acme {either_access()}",
+      each("claim globex-1 --into out", "claim globex-1 --for ann --into out"),
+    ]
+    outcomes = simulate(only: [], () => tasks.map_index(2, at => run_command(commands[at])))
+    is_clash = outcomes[0].stdout.contains("Clashes:\n  globex-1")
+    expect outcomes[0].exit_code == 0 and outcomes[1].exit_code == if is_clash { 0 } else { 1 }
+    expect has_left_the_desk("globex") == is_clash
+    expect is_refused("fetch globex-1 --into again", if is_clash { "barred" } else { "hold" })
+  })
+}
+
+test "two disclosures at once are both kept, unless one repeats the other" with scenarios {
+  with_desk(() => {
+    other = each("disclose bob acme --ongoing", "disclose bob globex --last-seen {today()}")
+    check_concurrent("disclose bob acme --last-seen {today()}", other, reads: ["status"])
+    expect race(["disclose cat acme --ongoing", "disclose cat acme --ongoing"]) == [0, 0]
+    expect race(["end-access cat acme", "end-access cat acme"]) == [0, 1]
+    expect ok("history --for cat").count("(outside)") == 1
+  })
+}

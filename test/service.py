@@ -74,6 +74,15 @@ with service():
     assert filecmp.cmp(f"papers/{SCAN}", f"{won}/{SCAN}", shallow=False)
     assert (mode(won), mode(f"{won}/{SCAN}")) == (0o700, 0o600)
 
+# A claim that races a disclosure on a rival is refused, or else is in the disclosure's report.
+for attempt in range(10):
+    new_desk(["acme", "globex"])
+    with service():
+        claim = start(f"claim globex-1 --into raced{attempt}")
+        is_clash = "Clashes:\n  globex-1" in run("disclose me acme --ongoing")
+        assert claim.wait(60) == (0 if is_clash else 1)
+        assert os.path.exists(f"raced{attempt}") == is_clash
+
 new_desk(["acme", "globex"])
 with service():
     run("serve", code=3)  # A second service doesn't take over the socket.
