@@ -3,6 +3,7 @@
 import datetime, filecmp, json, os, subprocess, time
 
 COMPANIES, ANALYSTS, CLAIMS, WAITING, SECTOR = 2_000, 500, 100_000, 5_000, 20
+DISCLOSURES = 100_000
 os.environ["REVIEW_DESK"] = "desk"
 
 
@@ -71,3 +72,26 @@ run("retire fresh")
 run(f"withdraw p{CLAIMS}")
 assert len(run("history --for a0").splitlines()) == 201
 assert len(run("status").splitlines()) > CLAIMS + WAITING
+
+# Then each analyst turns out to have seen a rival of one of her companies, on 200 days long ago.
+with open("desk/private/ledger.json") as file:
+    ledger = json.load(file)
+for n in range(DISCLOSURES):
+    day = datetime.date(2000, 1, 1) + datetime.timedelta(n // ANALYSTS)
+    ledger["history"].append({
+        "analyst": f"a{n % ANALYSTS}",
+        "company": rivals_of(n % ANALYSTS)[0],
+        "opened": f"{day}T00:00:00Z",
+        "closed": f"{day + datetime.timedelta(1)}T00:00:00Z",
+        "last_seen": f"{day}",
+    })
+with open("desk/private/ledger.json", "w") as file:
+    json.dump(ledger, file)
+
+# It clashes with the same day, and with the 90 on each side.
+assert run("disclose a0 c2 --last-seen 2000-04-01").count("(outside)") == 181
+assert run("disclose a0 c2 --ongoing").count("claimed") == 50
+assert "Disclosures:\n  a0  c2  ongoing\nWork" in run("status")
+run("end-access a0 c2")
+assert run("rivals c2 c3").count("(outside)") == 1
+assert len(run("history --for a0").splitlines()) == 1 + 200 + 200 + 2
