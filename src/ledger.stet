@@ -494,6 +494,15 @@ pub fn Ledger.close_claim(edit self, analyst: Name, name: Name, outcome: Outcome
   @history[at].close(now)
 }
 
+// It's her disclosure for this day or, with no day, one that's still ongoing.
+pub spec fn is_disclosure_of(entry: Exposure, analyst: Str, company: Str, day: time.Date?) -> Bool {
+  entry.packet is none
+    and entry.analyst == analyst
+    and entry.company == company
+    and entry.last_seen == day
+    and (entry.closed is none) == (day is none)
+}
+
 fn Ledger.check_known(self, analyst: Str, company: Str) {
   if not @analysts.has(analyst) { fail Refusal.unknown_analyst(analyst) }
   if not @rivals.has(company) { fail Refusal.unknown_company(company) }
@@ -509,6 +518,31 @@ pub fn Ledger.disclose(
   last_seen: time.Date?,
   now: Moment,
 ) -> Exposure {
+  claim succeeds
+    == ((old @analysts).has(analyst)
+      and (old @rivals).has(company)
+      and not (last_seen is some(day) and day.start_of_day() > now))
+
+  claim identical(self, Ledger { ..old self, history: @history })
+  claim if fails { @history == old @history }
+  claim if succeeds {
+    is_disclosure_of(result, analyst, company, last_seen) and @history.has(result)
+  }
+
+  claim if succeeds {
+    is_repeat = any entry in old @history { is_disclosure_of(entry, analyst, company, last_seen) }
+    @history == if is_repeat { old @history } else { old @history + [result] }
+  }
+
+  // However it's recorded, she isn't eligible for a rival until a period after she last saw it.
+  claim if succeeds {
+    every rival: Name, then: Moment {
+      if @are_rivals(rival, company) and is_eligible(self, analyst, rival, then) {
+        last_seen is some(day) and then - (day.start_of_day() + 24h) >= @period
+      }
+    }
+  }
+
   @check_known(analyst, company)
   if last_seen is some(day) and day.start_of_day() > now { fail Refusal.future_day(day) }
   if @find_disclosure(analyst, company, last_seen) is some(at) { return @history[at] }
@@ -522,6 +556,19 @@ pub fn Ledger.disclose(
 
 // Ends her ongoing disclosure, which starts its barred period.
 pub fn Ledger.end_access(edit self, analyst: Name, company: Name, now: Moment) {
+  claim succeeds
+    == ((old @analysts).has(analyst)
+      and any entry in old @history { is_disclosure_of(entry, analyst, company, none) })
+
+  claim if fails { identical(self, old self) }
+  claim if succeeds {
+    @history.size == (old @history).size and any at, was in old @history {
+      is_disclosure_of(was, analyst, company, none)
+        and @history[at].closed == max(now, was.opened)
+        and every other, entry in old @history { other == at or @history[other] == entry }
+    }
+  }
+
   @check_known(analyst, company)
   at = @find_disclosure(analyst, company, none) else fail Refusal.no_access(analyst, company)
   @history[at].close(now)
@@ -539,9 +586,41 @@ fn Ledger.find_disclosure(self, analyst: Str, company: Str, last_seen: time.Date
   })
 }
 
+spec fn began_before_bar_ended(ledger: Ledger, entry: Exposure, other: Exposure) -> Bool {
+  not (other.closed is some(closed) and entry.opened - closed >= ledger.period)
+}
+
+spec fn is_on_rival(ledger: Ledger, entry: Exposure, other: Exposure) -> Bool {
+  entry.analyst == other.analyst
+    and ledger.rivals.get(entry.company) is some(others)
+    and others.has(other.company)
+}
+
+// It had begun by then, and its bar hadn't ended.
+spec fn was_in_force(ledger: Ledger, entry: Exposure, then: Moment) -> Bool {
+  entry.opened <= then and not (entry.closed is some(closed) and then - closed >= ledger.period)
+}
+
 // Returns her claims and disclosures on the company's rivals that were ever in force along with
 // this one, in the order recorded.
 pub fn Ledger.clashes(self, disclosure: Exposure) -> List<Exposure> {
+  claim result == @history.filter(entry => {
+    is_on_rival(self, disclosure, entry)
+      and began_before_bar_ended(self, entry, disclosure)
+      and began_before_bar_ended(self, disclosure, entry)
+  })
+
+  // No moment at which she was tied to both sides goes unreported.
+  claim every entry in @history {
+    every then: Moment {
+      if is_on_rival(self, entry, disclosure)
+          and was_in_force(self, entry, then)
+          and was_in_force(self, disclosure, then) {
+        result.has(entry)
+      }
+    }
+  }
+
   @history.filter(entry => {
     entry.analyst == disclosure.analyst
       and @are_rivals(disclosure.company, entry.company)

@@ -8,7 +8,7 @@ import time
 import ./bundle
 import ./client
 import ./desk
-import ./ledger { UserId, follows_the_rules, is_dated }
+import ./ledger { UserId, follows_the_rules, is_dated, is_disclosure_of }
 import ./names { Name }
 import ./periods { GivenPeriod }
 import ./refusals { Refusal }
@@ -120,10 +120,7 @@ fn run(folder: Path, command: Command) -> Text {
       ledger.retire(analyst)
       reports.gaps(ledger, now)
     })
-    :disclose(analyst, company, access) => desk.change(folder, (edit ledger, now) => {
-      disclosure = ledger.disclose(analyst, company, access.last_seen, now)
-      reports.disclosure(ledger, disclosure, now)
-    })
+    :disclose(analyst, company, access) => disclose(folder, analyst, company, access.last_seen)
     :end_access(analyst, company) => desk.change(folder, (edit ledger, now) => {
       ledger.end_access(analyst, company, now)
       ""
@@ -148,6 +145,19 @@ fn run(folder: Path, command: Command) -> Text {
     :finish(packet, asker) => client.ask(folder, asker.analyst, :close(packet, :finished))
     :history(asker) => client.ask(folder, asker.analyst, :history)
   }
+}
+
+fn disclose(folder: Path, analyst: Name, company: Name, last_seen: time.Date?) -> Text {
+  // There's no report until the disclosure has been saved, even if it's a repeat.
+  claim if succeeds {
+    last desk.save(_, saved) returned _
+      and any entry in saved.history { is_disclosure_of(entry, analyst, company, last_seen) }
+  }
+
+  desk.change(folder, (edit ledger, now) => {
+    disclosure = ledger.disclose(analyst, company, last_seen, now)
+    reports.disclosure(ledger, disclosure, now)
+  })
 }
 
 const refused: u8 = 1
