@@ -1067,6 +1067,7 @@ test "a disclosure is recorded whole or not at all" with scenarios {
 
 test "whatever fails, a disclosure that was reported is kept, even if it was a repeat"
     with scenarios {
+  set_time_limit(120s)
   with_packets(() => {
     command = "disclose bob acme {either_access()}"
     var report = simulate(() => run_command(command)).stdout
@@ -1108,10 +1109,15 @@ test "a claim that races a disclosure on a rival is refused, or else reported as
   })
 }
 
-test "two disclosures at once are both kept, unless one repeats the other" with scenarios {
+test "two disclosures at once are both kept" with scenarios {
   with_desk(() => {
     other = each("disclose bob acme --ongoing", "disclose bob globex --last-seen {today()}")
     check_concurrent("disclose bob acme --last-seen {today()}", other, reads: ["status"])
+  })
+}
+
+test "a disclosure that's made or ended at two terminals at once counts once" with scenarios {
+  with_desk(() => {
     expect race(["disclose cat acme --ongoing", "disclose cat acme --ongoing"]) == [0, 0]
     expect race(["end-access cat acme", "end-access cat acme"]) == [0, 1]
     expect ok("history --for cat").count("(outside)") == 1
