@@ -79,19 +79,17 @@ None.
 - Names aren't kept secret from enrolled analysts, since a refusal can name another waiting packet.
 
 ## Other rules, for disclosures
-- Only the officer can record or end one. It can't be removed or corrected, even if it was a mistake.
 - A dated one begins at the start of its day in UTC, and its bar ends one period after that day's end.
-  The day can be today, but no later. An ongoing one begins when it's recorded, and bars like a held
-  packet until `end-access`, which starts its period.
-- It ties the analyst to the company as a claim does: for bars, for who is eligible or a last
-  reviewer, and for the choice of packet. It gives no right to papers, and doesn't stop her retiring.
-- It's recorded even if she's barred, retired or a last reviewer, and even if its bar is over.
+  The day can be today, but no later. An ongoing one begins when it's recorded.
+- It counts as a claim does for bars, for who is eligible or a last reviewer, and for the choice of
+  packet, but doesn't keep her from retiring.
+- It's recorded even if she's barred, retired or a last reviewer, and even if its bar is over. One that
+  was a mistake can't be removed or corrected.
 - Each stands alone, so none shortens or ends another. Repeating one with the same date, or while it's
   ongoing, adds nothing and reports the first again. After `end-access`, `--ongoing` starts a new one.
-- A clash is a claim or a disclosure of the same analyst's, on a company that's a rival today, where
-  each of the two began before the other's bar ended. Both bars may have ended since.
-- In any list, disclosures follow the claims, in the order recorded, with `(outside)` for a packet.
-  `history` shows all of hers. `status` shows those that still bar rivals, in a section that's left
-  out if there are none.
+- If `--last-seen` is given twice in one command, only the last counts, as with any option.
+- Clashes go by today's rivalries, even those declared after both bars had ended.
+- Disclosures are listed in the order recorded, and not by date. `status` leaves their section out if
+  none still bars rivals.
 - A refusal gives the bar that ends last, or the newest of those that have no end yet. For a
   disclosure, it names the company that she saw outside the desk.

@@ -56,40 +56,75 @@ If a claim is interrupted, look in `history` before you claim again, since it ma
 
 A claim that names no packet gets one that isn't refused, in this order of preference:
 1. One that adds nothing to the work left without anyone, as `status` lists it.
-2. A company that the analyst is already tied to, by a claim that still bars its rivals.
+2. A company that the analyst is already tied to, by a claim or a disclosure that still bars its
+   rivals.
 3. A company that has no other eligible analyst tied to it.
 4. The one that leaves the most reviewers for the scarcest waiting rival.
 5. The oldest packet.
 
 The exit code is 0 for done, 1 for refused, 2 for a mistake in the command line and 3 for a failure.
 
+## What an analyst has seen outside the desk
+Only the officer can record this, and it can't be taken back. Such a disclosure ties the analyst to the
+company just as a claim does, but gives her no right to its papers.
+
+    reviewdesk disclose bob globex --last-seen 2020-11-30    # its period starts at that day's end, in UTC
+    reviewdesk disclose bob globex --ongoing                 # a board seat, say. It bars like a held packet
+    reviewdesk end-access bob globex                         # ends that, and starts its period
+
+The second command prints this, with the time of bob's claim:
+
+    Disclosed for bob: globex, ongoing
+    Clashes:
+      acme-1  acme  claimed 2027-01-09T09:00:00.000Z  held
+    Work left without anyone:
+      acme-1  nobody is eligible
+      acme-2  nobody is eligible
+
+A clash is a claim or a disclosure of that analyst's on a rival, where each of the two began before the
+other's bar ended, however long ago. In `history` and `rivals`, disclosures follow the claims, as
+`(outside)`. `status` lists those that still bar rivals.
+
+A program from before disclosures calls a desk that has one damaged, and leaves it alone. So restart
+`serve` when you upgrade.
+
 ## What you can rely on
 **Proved,** of every change that a command saves, compared with the ledger that it loaded:
 - A new claim comes at least a whole period after its analyst gave up any known rival's packet, and
-  never while she holds one.
-- No claim or rivalry is removed, and the period doesn't change. The only edit to a claim is to
-  close it, at a time no earlier than it began.
+  never while she holds one. The same goes for the end of each of her disclosures on a rival.
+- No claim, disclosure or rivalry is removed, and the period doesn't change. The only edit to a claim
+  or an ongoing disclosure is to close it, at a time no earlier than it began. A dated one is never
+  edited.
 - No analyst is removed. An account stays with its analyst, and isn't given to a second one.
 - No packet is removed or changes company, and one that's finished or withdrawn stays so.
-- A new claim is dated by the clock, as read after the lock was taken. A return or a finish is dated
-  no earlier than that.
+- A new claim or ongoing disclosure is dated by the clock, as read after the lock was taken. A return,
+  a finish or an end of access is dated no earlier than that. A dated disclosure covers its whole day,
+  which has begun by then.
 - Each waiting packet that had an eligible reviewer before a claim still has one after it. She may be
   a rival packet's last reviewer too, and then both packets are stuck.
 - A packet has at most one holder.
 
 **Proved,** of papers and accounts:
 - A delivery begins only once the desk has durably saved a ledger in which that analyst holds the
-  packet and is clear of its company's rivals. The file that it opens is the one at that packet's
-  path. That no two packets share a path, and that the files then arrive, is only tested.
+  packet and is clear of its company's rivals, by her claims and her disclosures. The file that it
+  opens is the one at that packet's path. That no two packets share a path, and that the files then
+  arrive, is only tested.
 - The service acts as the analyst whose user ID the kernel gave. Her request changes nobody else's
-  claims, and no analyst or rivalry. That her `history` prints only her own claims is only tested.
+  claims, and no disclosure, analyst or rivalry. That her `history` prints only her own claims and
+  disclosures is only tested.
+- `disclose` has a report to print only once the desk has durably saved a ledger with that disclosure.
 
 **Proved,** of the answers that the commands use. Passing them the right ledger and time, and
 printing them, is only tested.
 - An active analyst is granted a waiting packet unless she's barred from it, or is a waiting rival
   packet's last reviewer. A holder can always return her packet, and can finish it unless she's barred.
-- A rivalry's affected claims are exactly those on either company that still bar rivals. One is a
-  conflict exactly when its analyst is tied to both.
+- A rivalry's affected claims are exactly the claims and disclosures on either company that still bar
+  rivals. One is a conflict exactly when its analyst is tied to both.
+- A disclosure is refused only for an unknown analyst or company, or a day after today. It's added
+  unless it's a repeat, and nothing else changes. `end-access` closes an ongoing disclosure of that
+  analyst's on that company if there is one, and no other claim or disclosure.
+- A disclosure's clashes are exactly as described above. They include every claim or disclosure of
+  hers on a rival that was in force at any moment when it was.
 - The work left without anyone is exactly the packets that are waiting or have a barred holder, and
   that no analyst would be granted.
 - The choice of packet is one that would be granted if there is any, and no other comes before it by
@@ -104,10 +139,11 @@ These cover commands that run to their end, and trust Stet's libraries and the k
   failing disk.
 - That `init` refuses a period in `m`, keeps any other as it's given and never replaces a desk, even
   one that has lost its ledger, and that nobody retires while she holds a packet.
-- That each command does what its name says, by examples. The ledger, the choice and the rivalry
-  report are also compared with an independent model, on six companies and up to five analysts.
-- A desk with 100,000 claims, 2,000 companies and 500 analysts. Each command took about half a second
-  or less.
+- That each command does what its name says, by examples. The ledger, the choice and the rows of the
+  rivalry, disclosure and history reports are also compared with an independent model, on six
+  companies and up to five analysts.
+- A desk with 100,000 claims, 2,000 companies and 500 analysts, and then with 100,000 disclosures too.
+  Each command took about half a second or less.
 
 **Checked at run time:** the desk's owner and modes, the way to it, and that the ledger is consistent
 when it's read. It's proved that the owner, the modes and the way are checked before each use of the
@@ -119,5 +155,5 @@ disk.
 second user has tried to get in. Root, the officer and the machine's clock are trusted. A folder
 that's opened up just after a check isn't noticed until the next one, and a swap that was made while
 it was open isn't noticed once it's closed again, if the desk then passes the checks.
-Restoring an old copy of the desk forgets the claims since. Papers can't be taken back once
-their delivery has begun.
+Restoring an old copy of the desk forgets the claims and disclosures since. Papers can't be taken back
+once their delivery has begun.
