@@ -1062,12 +1062,12 @@ test "the officer records disclosures on an older desk" with scenarios {
 fn either_access() -> Text { each("--ongoing", "--last-seen {today()}") }
 
 test "a disclosure is recorded whole or not at all" with scenarios {
+  set_time_limit(120s)
   with_desk(() => check_all_or_nothing("disclose bob acme {either_access()}", reads: ["status"]))
 }
 
 test "whatever fails, a disclosure that was reported is kept, even if it was a repeat"
     with scenarios {
-  set_time_limit(120s)
   with_packets(() => {
     command = "disclose bob acme {either_access()}"
     var report = simulate(() => run_command(command)).stdout
