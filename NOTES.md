@@ -1,7 +1,10 @@
 # Notes
 
 ## Open questions
-None.
+- Should refiling a returned packet free those who held it from the old company? The ticket doesn't
+  mention them. Rule 1 needs them tied to the new company, whose papers they really saw. For now they
+  stay tied to the old one too, since otherwise a mistaken `refile` would lift a bar, against rule 2.
+  The cost is a needless bar, and if the two companies are rivals, they're barred from both.
 
 ## What must always hold
 1. Nobody is given a company's papers while she holds a rival's, or within the barred period after,
@@ -17,6 +20,8 @@ None.
    at another terminal a moment before. That too is judged as each delivery begins.
 10. Once reported, a disclosure is never forgotten, even in a crash, and its dates never move.
 11. A disclosure's report misses no clash, and no work that's left without anyone.
+12. Refiling changes no packet's name, papers or place in the queue, and no other packet's company.
+13. Once `refile` has reported, the packet is handed out as its new company's, even after a crash.
 
 ## Other rules
 - A bar begins at the claim, and ends one period after she returns or finishes the packet.
@@ -93,3 +98,11 @@ None.
   none still bars rivals.
 - A refusal gives the bar that ends last, or the newest of those that have no end yet. For a
   disclosure, it names the company that she saw outside the desk.
+
+## Other rules, for refiling
+- Each earlier claim on the packet is recorded again under the new company, with its own dates, even if
+  its bar is over. The copy counts and is listed as any claim is. Going back to a company that the
+  claim already counts for adds nothing.
+- It's carried out even if that puts an earlier holder in conflict over a packet that she holds now.
+  As with a new rivalry, she keeps it but can't fetch or finish it, and `status` shows the conflict.
+- A packet that isn't waiting gets `withdraw`'s refusal, even if the company is its own or is unknown.
