@@ -47,11 +47,13 @@ pub type Ledger {
     }
   }
   claim every _, packet in @packets { @rivals.has(packet.company) }
-  // A claim names its packet's company, and stays open only while it's the packet's one holder.
+  // A claim names its packet's company, unless it has ended and the packet has been refiled. It
+  // stays open only while it's the packet's one holder.
   claim every at, entry in @history {
     if entry.packet is some(name) {
       @packets.get(name) is some(packet)
-        and packet.company == entry.company
+        and (packet.company == entry.company
+          or (entry.closed is not none and @rivals.has(entry.company)))
         and (entry.closed is none) == (packet.stage == :held(at))
     } else {
       @rivals.has(entry.company)
@@ -365,6 +367,25 @@ pub fn Ledger.withdraw(edit self, name: Name) {
   edit packet = @packets.get(name) else fail Refusal.unknown_packet(name)
   if packet.stage is not :waiting { fail Refusal.not_waiting(name) }
   packet.stage = :withdrawn
+}
+
+// Says whose papers a waiting packet really holds. Whoever has held it saw that company's papers,
+// so her claim is recorded again under that company. The first record stays, or a refiling that was
+// itself a mistake would lift a bar.
+pub fn Ledger.refile(edit self, name: Name, company: Name) {
+  packet = @packets.get(name) else fail Refusal.unknown_packet(name)
+  if packet.stage is not :waiting { fail Refusal.not_waiting(name) }
+  if not @rivals.has(company) { fail Refusal.unknown_company(company) }
+  if packet.company == company { return }
+
+  claims = @history.filter(entry => entry.packet == name)
+  var recorded = Set.of(claims)
+  for entry in claims {
+    refiled = Exposure { ..entry, company }
+    if recorded.add(refiled) { @history.push(refiled) }
+  }
+
+  @packets[name] = Packet { company, stage: :waiting }
 }
 
 pub fn Ledger.check_active(self, name: Str) {

@@ -377,3 +377,99 @@ test "access that begins again is a new disclosure, and leaves the old one's dat
   expect ledger.history.map(entry => (entry.opened, entry.closed))
     == [(on_day(0), on_day(1)), (on_day(2), on_day(3))]
 }
+
+test "a refiled packet keeps its place, and goes by its new company's rivals" {
+  var ledger = firm(["ann", "bob"])
+  now = on_day(0)
+  ledger.claim_packet("ann", "initech-1", now)
+  ledger.refile("acme-1", "globex")
+  expect ledger.packets.map((name, packet) => "{name} {packet.company}")
+    == ["acme-1 globex", "globex-1 globex", "initech-1 initech"]
+  expect ledger.claim_packet("ann", "acme-1", now) fails Refusal.barred(_, "globex", _, _)
+
+  ledger.withdraw("globex-1")
+  ledger.add_packet("acme-2", "acme")
+  expect ledger.claim_packet("bob", "acme-2", now) fails Refusal.last_reviewer("bob", "acme-1")
+}
+
+test "only a waiting packet is refiled, and only under a known company" {
+  var ledger = firm(["ann", "bob", "cat"])
+  now = on_day(0)
+  ledger.claim_packet("ann", "acme-1", now)
+  match each("held", "finished", "withdrawn") {
+    "held" => {}
+    "finished" => ledger.close_claim("ann", "acme-1", :finished, now)
+    else => {
+      ledger.close_claim("ann", "acme-1", :returned, now)
+      ledger.withdraw("acme-1")
+    }
+  }
+
+  before = copy ledger
+  expect ledger.refile("acme-1", each("globex", "acme", "globx")) fails Refusal.not_waiting(
+    "acme-1"
+  )
+  expect ledger.refile("acme-2", "globex") fails Refusal.unknown_packet("acme-2")
+  expect ledger.refile("globex-1", "acm") fails Refusal.unknown_company("acm")
+  expect ledger == before
+}
+
+// Ann held "deal" from day 0 to day 10, while it was filed under Hooli, whose rival is Wonka.
+fn firm_with_returned_deal() -> Ledger {
+  var ledger = firm(["ann", "bob", "cat"])
+  ledger.add_company("hooli")
+  ledger.add_company("wonka")
+  ledger.declare_rivals("hooli", "wonka")
+  ledger.add_packet("wonka-1", "wonka")
+  ledger.add_packet("deal", "hooli")
+  ledger.claim_packet("ann", "deal", on_day(0))
+  ledger.close_claim("ann", "deal", :returned, on_day(10))
+  ledger
+}
+
+test "whoever returned a refiled packet is barred from both companies' rivals, for its own period" {
+  var ledger = firm_with_returned_deal()
+  ledger.refile("deal", "acme")
+  if each(false, true) { ledger.refile("deal", "hooli") }
+  expect json.decode_saved<Ledger>(json.encode(ledger)) == ledger
+
+  (packet, company): (Name, Name) = each(("globex-1", "globex"), ("wonka-1", "wonka"))
+  expect ledger.claim_packet("ann", packet, on_day(100) - 1us) fails Refusal.barred(
+    "ann",
+    company,
+    "deal",
+    on_day(100),
+  )
+  ledger.claim_packet("ann", packet, on_day(100))
+}
+
+test "a claim is recorded once for each company that its packet has had since" {
+  var ledger = firm_with_returned_deal()
+  ledger.refile("deal", "hooli")
+  expect ledger == firm_with_returned_deal()
+
+  ledger.refile("deal", "acme")
+  ledger.claim_packet("bob", "deal", on_day(20))
+  ledger.close_claim("bob", "deal", :returned, on_day(21))
+  companies: List<Name> = ["initech", "acme", "initech", "initech"]
+  for company in companies { ledger.refile("deal", company) }
+  expect ledger.history.map(entry => "{entry.analyst} {entry.company}")
+    == ["ann hooli", "ann acme", "bob acme", "ann initech", "bob initech"]
+}
+
+test "a refiling can bar its earlier holder from a packet that she holds now" {
+  var ledger = firm_with_returned_deal()
+  now = on_day(20)
+  ledger.claim_packet("ann", "globex-1", now)
+  ledger.refile("deal", "acme")
+  expect ledger.check_may_read("ann", "globex-1", now) fails Refusal.barred(_, _, "deal", _)
+  ledger.close_claim("ann", "globex-1", :returned, now)
+}
+
+test "a saved claim isn't read if its company is unknown, or it's open and isn't its packet's" {
+  var ledger = firm_with_returned_deal()
+  ledger.claim_packet("bob", "acme-1", on_day(20))
+  (right, wrong) =
+    each((`"hooli","opened"`, `"hool","opened"`), (`"acme","opened"`, `"hooli","opened"`))
+  expect json.try_decode<Ledger>(json.encode(ledger).replace(right, wrong)) is none
+}
