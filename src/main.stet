@@ -59,6 +59,7 @@ type Command =
   | disclose(analyst: Name, company: Name, Access)  // record what she has seen outside the desk
   | end_access(analyst: Name, company: Name)  // end an ongoing disclosure, and start its period
   | add_packet(packet: Name, company: Name, folder: cli.File)  // queue a copy of a folder
+  | refile(packet: Name, company: Name)  // say whose papers a waiting packet really holds
   | withdraw(packet: Name)  // take a waiting packet out of the queue
   | status  // show the companies, analysts and packets
   | serve  // answer analysts at the desk's socket, until SIGTERM
@@ -129,6 +130,7 @@ fn run(folder: Path, command: Command) -> Text {
       desk.add_packet(folder, packet, company, papers.path())
       ""
     }
+    :refile(packet, company) => refile(folder, packet, company)
     :withdraw(packet) => desk.change(folder, (edit ledger, _) => {
       ledger.withdraw(packet)
       ""
@@ -157,6 +159,13 @@ fn disclose(folder: Path, analyst: Name, company: Name, last_seen: time.Date?) -
   desk.change(folder, (edit ledger, now) => {
     disclosure = ledger.disclose(analyst, company, last_seen, now)
     reports.disclosure(ledger, disclosure, now)
+  })
+}
+
+fn refile(folder: Path, packet: Name, company: Name) -> Text {
+  desk.change(folder, (edit ledger, now) => {
+    ledger.refile(packet, company)
+    reports.gaps(ledger, now)
   })
 }
 

@@ -493,6 +493,7 @@ test "even root can't use a desk that another account owns" with scenarios {
       "disclose bob globex --ongoing",
       "end-access bob globex",
       "add-packet acme-2 acme in/acme",
+      "refile globex-1 acme",
       "history --for bob",
       "return acme-1 --for bob",
       "fetch acme-1 --for bob --into out",
@@ -669,6 +670,7 @@ test "no command uses a desk whose way has been opened up, and it keeps its hist
       "disclose bob globex --ongoing",
       "end-access bob globex",
       "add-packet acme-2 acme in/acme",
+      "refile globex-1 acme",
       "withdraw globex-1",
       "history --for bob",
       "return acme-1 --for bob",
@@ -967,25 +969,25 @@ const older_ledger = [
   `{"analyst":"ann","packet":"globex-1","company":"globex","opened":"2026-12-01T09:00:00.000Z"}]}`,
 ].join("")
 
-fn with_older_desk(scene: fn()) {
+fn with_older_desk(saved: Str, scene: fn()) {
   with_machine(() => {
     day = time.Date { year: 2027, month: 1, day: 9 }
     wait(day.start_of_day() - Clock.now())
     _ = ok("init --period 3650d")
-    write_file(ledger_file, older_ledger)
+    write_file(ledger_file, saved)
     scene()
   })
 }
 
 test "a desk with no disclosures is saved just as it was before" with scenarios {
-  with_older_desk(() => {
+  with_older_desk(older_ledger, () => {
     _ = ok("rivals acme globex")
     expect read_file(ledger_file) == older_ledger
   })
 }
 
 test "the officer records disclosures on an older desk" with scenarios {
-  with_older_desk(() => {
+  with_older_desk(older_ledger, () => {
     expect ok("disclose ann acme --last-seen 2026-11-30") == """
       Disclosed for ann: acme, bars rivals until 2036-11-28T00:00:00.000Z
       Clashes:
@@ -1121,5 +1123,88 @@ test "a disclosure that's made or ended at two terminals at once counts once" wi
     expect race(["disclose cat acme --ongoing", "disclose cat acme --ongoing"]) == [0, 0]
     expect race(["end-access cat acme", "end-access cat acme"]) == [0, 1]
     expect ok("history --for cat").count("(outside)") == 1
+  })
+}
+
+// A ledger as the program saved it before packets could be refiled.
+const ledger_before_refiling = [
+  `{"period":315360000,"rivals":{"acme":["globex"],"globex":["acme"],"initech":[]},`,
+  `"analysts":{"ann":{"is_retired":false},"bob":{"is_retired":false}},`,
+  `"packets":{"acme-0":{"company":"acme","stage":"finished"}},`,
+  `"history":[{"analyst":"ann","packet":"acme-0","company":"acme",`,
+  `"opened":"2026-12-01T09:00:00.000Z","closed":"2026-12-05T18:00:00.000Z"},`,
+  `{"analyst":"bob","company":"acme","opened":"2026-12-02T09:00:00.000Z"}]}`,
+].join("")
+
+const no_gaps = "Work left without anyone: none\n"
+
+test "the officer refiles a packet on an older desk" with scenarios {
+  with_older_desk(ledger_before_refiling, () => {
+    write_file("papers/terms", "terms\n")
+    expect ok("add-packet deal-1 acme papers") == ""
+    expect ok("add-packet deal-2 initech papers") == ""
+    report = "Work left without anyone:\n  deal-1  nobody is eligible\n"
+    expect ok("refile deal-1 globex") == report
+    expect ok("status").contains("  deal-1  globex   waiting\n  deal-2  initech  waiting\n")
+
+    saved = read_file(ledger_file)
+    expect ok("refile deal-1 globex") == report and read_file(ledger_file) == saved
+    expect is_refused("claim deal-1 --for ann --into for-ann", "2036-12-02T18:00:00.000Z")
+
+    expect ok("refile deal-1 initech") == no_gaps
+    expect ok("claim --for bob --into for-bob") == "deal-1\n"
+    expect read_file("for-bob/terms") == "terms\n"
+    expect run_command("refile deal-1 acme") == refusal("deal-1 isn't waiting for a reviewer")
+  })
+}
+
+test "a refiling that's refused changes nothing" with scenarios {
+  with_packets(() => {
+    _ = ok(each("withdraw acme-1", "claim acme-1 --for bob --into out"))
+    saved = read_file(ledger_file)
+    expect run_command("refile acme-1 globex") == run_command("withdraw acme-1")
+    expect run_command("refile acme-2 globex") == refusal("there is no packet named acme-2")
+    expect run_command("refile globex-1 acm") == refusal("there is no company named acm")
+    expect run_command("refile globex-1 acme --for bob").exit_code == 2
+    expect read_file(ledger_file) == saved
+  })
+}
+
+// Acme's papers are waiting as "deal", under Initech, which has no rivals.
+fn with_misfiled_deal(scene: fn()) {
+  with_desk(() => {
+    _ = ok("add-company initech")
+    _ = ok("add-packet deal initech in/acme")
+    _ = ok("add-packet globex-1 globex in/globex")
+    scene()
+  })
+}
+
+fn claim_and_return_deal(analyst: Str) {
+  _ = ok("claim deal --for {analyst} --into seen-by-{analyst}")
+  _ = ok("return deal --for {analyst}")
+}
+
+test "a refiling is carried out even if it leaves another packet without anyone" with scenarios {
+  with_misfiled_deal(() => {
+    for analyst in ["ann", "bob", "cat"] { claim_and_return_deal(analyst) }
+    expect ok("refile deal acme") == "Work left without anyone:\n  globex-1  nobody is eligible\n"
+  })
+}
+
+test "the service bars an analyst from the rivals of the company whose papers she really saw"
+    with scenarios {
+  with_misfiled_deal(() => {
+    _ = start_service()
+    claim_and_return_deal("ann")
+    (_, some(dates)) = ok("history").cut_text("initech") else panic("she has a claim")
+    wait(24h * 30)
+    expect ok("refile deal acme") == no_gaps
+    expect ok("history") == "Claims by ann:\n  deal  initech{dates}  deal  acme   {dates}"
+
+    wait(24h * 60 - 1m)
+    expect is_refused("claim globex-1 --into out", "having seen deal")
+    wait(1m)
+    expect ok("claim globex-1 --into out") == "globex-1\n"
   })
 }
