@@ -1208,3 +1208,52 @@ test "the service bars an analyst from the rivals of the company whose papers sh
     expect ok("claim globex-1 --into out") == "globex-1\n"
   })
 }
+
+test "a packet is refiled whole or not at all, along with the claims on it" with scenarios {
+  set_time_limit(120s)
+  with_misfiled_deal(() => {
+    claim_and_return_deal("bob")
+    check_all_or_nothing("refile deal acme", reads: ["status", "history --for bob"])
+  })
+}
+
+test "whatever fails, a refiling that was reported is kept, even if it was a repeat"
+    with scenarios {
+  with_misfiled_deal(() => {
+    _ = ok("disclose bob globex --ongoing")
+    var report = simulate(() => run_command("refile deal acme")).stdout
+    if each(false, true) { report = ok("refile deal acme") }
+    power_loss()
+    is_refiled = is_refused("claim deal --for bob --into out", "barred from acme")
+    expect is_refiled or report == ""
+    expect has_left_the_desk("acme") != is_refiled
+  })
+}
+
+test "of a refiling and a claim that it would bar, only one is carried out" with scenarios {
+  with_misfiled_deal(() => {
+    _ = start_service()
+    _ = ok("disclose ann globex --ongoing")
+    asker = each("", "--for ann")
+    expect race(["refile deal acme", "claim deal --into out {asker}"]) == [0, 1]
+    expect has_left_the_desk("acme") == ok("status").contains("initech  held by ann")
+  })
+}
+
+test "a refiling that races a return is refused, or else bars the analyst who returned it"
+    with scenarios {
+  with_misfiled_deal(() => {
+    _ = ok("claim deal --for bob --into first")
+    is_refiled = race(["refile deal acme", "return deal --for bob"]) == [0, 0]
+    expect is_refused("claim globex-1 --for bob --into out", "having seen deal") == is_refiled
+  })
+}
+
+test "two refilings at once take turns" with scenarios {
+  with_misfiled_deal(() => {
+    claim_and_return_deal("bob")
+    check_concurrent("refile deal acme", "refile deal globex", reads: [
+      "status", "history --for bob",
+    ])
+  })
+}
