@@ -160,6 +160,8 @@ type Step =
   | claim_named(Person, u8)
   | claim_best(Person)
   | close(u8, Outcome)
+  | refile(u8, Firm)
+  | refile_returned(u8, Firm)
   | withdraw(u8)
   | retire_or_enroll(Person)
   | pass_days(u8)
@@ -278,6 +280,29 @@ fn disclose(edit ledger: Ledger, edit model: Model, who: Person, firm: Firm, day
   expect rows_of(report) == clashes.map(other => model.history_row(other)) + model.gap_rows()
 }
 
+fn refile(edit ledger: Ledger, edit model: Model, packet: Int, firm: Firm) {
+  expect works(() => ledger.refile(name_of(packet), firm.id)) == model.is_waiting(packet)
+  if not model.is_waiting(packet) { return }
+  model.firms[packet] = firm
+  for sight in model.sights.filter(sight => sight.packet == packet) {
+    _ = model.sights.push_unique(Sight { ..sight, firm })
+  }
+
+  expect rows_of(reports.gaps(ledger, model.now())) == model.gap_rows()
+}
+
+// However a claim was recorded, she has seen the papers of the firm that its packet has now.
+fn check_real_rivals_are_barred(staffing: Staffing, model: Model) {
+  for sight in model.sights {
+    packet = sight.packet else continue
+    for (firm, rival) in model.rivalries {
+      if firm == model.firms[packet] and model.is_recent(sight) {
+        expect not staffing.is_eligible(sight.who.id, rival.id)
+      }
+    }
+  }
+}
+
 fn take_step(edit ledger: Ledger, edit model: Model, step: Step) {
   match step {
     :add(firm) => {
@@ -292,6 +317,13 @@ fn take_step(edit ledger: Ledger, edit model: Model, step: Step) {
     }
     :close(pick, outcome) => if not model.sights.is_empty() {
       close(edit ledger, edit model, Int(pick) % model.sights.size, outcome)
+    }
+    :refile(pick, firm) => refile(edit ledger, edit model, Int(pick) % model.firms.size, firm)
+    :refile_returned(pick, firm) => {
+      returned = model.sights.filter_map(sight => sight.packet).filter(at => model.is_waiting(at))
+      if not returned.is_empty() {
+        refile(edit ledger, edit model, returned[Int(pick) % returned.size], firm)
+      }
     }
     :withdraw(pick) => {
       packet = Int(pick) % model.firms.size
@@ -335,7 +367,9 @@ fn compare(staff_size: Int, steps: [Step]) {
 
   for step in steps {
     take_step(edit ledger, edit model, step)
-    gaps = Staffing(ledger, model.now()).gaps()
+    staffing = Staffing(ledger, model.now())
+    check_real_rivals_are_barred(staffing, model)
+    gaps = staffing.gaps()
     for packet in model.packets() { expect gaps.get(name_of(packet)) == model.gap(packet) }
     for who in model.staff { _ = checked_choice(ledger, model, who) }
   }
@@ -355,7 +389,7 @@ fn draw_step(edit rng: random.Rng, staff_size: Int, has_disclosures: Bool) -> St
   who = Person.all[rng.below(staff_size)]
   (firm, other) = (Firm.all[rng.below(Firm.all.size)], Firm.all[rng.below(Firm.all.size)])
   pick = u8(rng.below(256))
-  match rng.below(if has_disclosures { 25 } else { 20 }) {
+  match rng.below(if has_disclosures { 28 } else { 23 }) {
     0..=1 => :add(firm)
     2..=4 => :rivals(firm, other)
     5..=7 => :claim_named(who, pick)
@@ -365,8 +399,10 @@ fn draw_step(edit rng: random.Rng, staff_size: Int, has_disclosures: Bool) -> St
     17 => :withdraw(pick)
     18 => :retire_or_enroll(who)
     19 => :pass_days(pick)
-    20..=21 => :disclose_dated(who, firm, pick)
-    22 => :disclose_ongoing(who, firm)
+    20 => :refile(pick, firm)
+    21..=22 => :refile_returned(pick, firm)
+    23..=24 => :disclose_dated(who, firm, pick)
+    25 => :disclose_ongoing(who, firm)
     else => :end_access(pick)
   }
 }
