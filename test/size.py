@@ -69,6 +69,7 @@ run("rivals newcomer c1")
 run("claim large --for fresh --into second")
 run("finish large --for fresh")
 run("retire fresh")
+run(f"refile p{CLAIMS} newcomer")
 run(f"withdraw p{CLAIMS}")
 assert len(run("history --for a0").splitlines()) == 201
 assert len(run("status").splitlines()) > CLAIMS + WAITING
@@ -95,3 +96,22 @@ assert "Disclosures:\n  a0  c2  ongoing\nWork" in run("status")
 run("end-access a0 c2")
 assert run("rivals c2 c3").count("(outside)") == 1
 assert len(run("history --for a0").splitlines()) == 1 + 200 + 200 + 2
+
+# Last, a packet that has been returned 100,000 times turns out to be another company's.
+with open("desk/private/ledger.json") as file:
+    ledger = json.load(file)
+returned = f"p{CLAIMS + 1}"
+for n in range(CLAIMS):
+    then = datetime.datetime(2001, 1, 1) + datetime.timedelta(minutes=n)
+    ledger["history"].append({
+        "analyst": f"a{n % ANALYSTS}",
+        "packet": returned,
+        "company": ledger["packets"][returned]["company"],
+        "opened": f"{then.isoformat()}Z",
+        "closed": f"{then.isoformat()}Z",
+    })
+with open("desk/private/ledger.json", "w") as file:
+    json.dump(ledger, file)
+
+run(f"refile {returned} newcomer")
+assert run("history --for a0").count("newcomer") == CLAIMS // ANALYSTS
