@@ -71,6 +71,7 @@ pub type Ledger {
     if packet.stage is :held(at) { at < @history.size and @history[at].packet == name }
   }
   claim every method { follows_the_rules(old self, self) }
+  claim every method except [refile] { keeps_companies(old self, self) }
 
 pub spec fn follows_the_rules(before: Ledger, after: Ledger) -> Bool {
   forgets_nothing(before, after)
@@ -90,6 +91,7 @@ spec fn forgets_nothing(before: Ledger, after: Ledger) -> Bool {
     and keeps_accounts(before, after)
     and shares_no_account(before, after)
     and keeps_packets(before, after)
+    and (counts_every_claim(after) or not counts_every_claim(before))
 }
 
 // History goes by an analyst's name, so an account that moved to another name would shed it.
@@ -108,13 +110,45 @@ spec fn shares_no_account(before: Ledger, after: Ledger) -> Bool {
   }
 }
 
-// Papers are stored by their packet's name, so that name has to go on meaning the same company.
+// Papers are stored by their packet's name, so that name has to go on meaning the same company,
+// unless it's refiled while it waits.
 spec fn keeps_packets(before: Ledger, after: Ledger) -> Bool {
   every name, was in before.packets {
     after.packets.get(name) is some(now)
-      and now.company == was.company
+      and (now.company == was.company or (was.stage is :waiting and now.stage is :waiting))
       and (was.stage is :waiting | :held(_) or now.stage == was.stage)
   }
+}
+
+spec fn keeps_companies(before: Ledger, after: Ledger) -> Bool {
+  every name, was in before.packets {
+    after.packets.get(name) is some(now) and now.company == was.company
+  }
+}
+
+// Each claim is on record, with its own dates, under the company that its packet has now. This
+// isn't one of the type's claims, since those are tested on every read, and it would be slow.
+spec fn counts_every_claim(ledger: Ledger) -> Bool {
+  every entry in ledger.history {
+    if entry.packet is some(name) and ledger.packets.get(name) is some(packet) {
+      ledger.history.has(Exposure { ..entry, company: packet.company })
+    }
+  }
+}
+
+// It's a copy of a claim that had ended, for the company that its packet has just been refiled
+// under.
+spec fn is_carried_over(before: Ledger, after: Ledger, entry: Exposure) -> Bool {
+  entry.closed is not none
+    and entry.packet is some(name)
+    and before.packets.get(name)?.company != entry.company
+    and after.packets.get(name)?.company == entry.company
+    and any was in before.history { entry == Exposure { ..was, company: entry.company } }
+}
+
+// For an entry that the change added.
+spec fn is_new_claim(before: Ledger, after: Ledger, entry: Exposure) -> Bool {
+  entry.packet is not none and not is_carried_over(before, after, entry)
 }
 
 spec fn continues(was: Exposure, now: Exposure) -> Bool {
@@ -128,7 +162,7 @@ spec fn continues(was: Exposure, now: Exposure) -> Bool {
 // Each new claim comes a whole period after the end of its analyst's last exposure to any rival.
 spec fn keeps_rivals_apart(before: Ledger, after: Ledger) -> Bool {
   every at in before.history.size..after.history.size {
-    if after.history[at].packet is not none {
+    if is_new_claim(before, after, after.history[at]) {
       every earlier in 0..at { is_apart(after, after.history[earlier], after.history[at]) }
     }
   }
@@ -144,7 +178,7 @@ spec fn is_apart(ledger: Ledger, earlier: Exposure, later: Exposure) -> Bool {
 spec fn strands_nothing(before: Ledger, after: Ledger) -> Bool {
   every at in before.history.size..after.history.size {
     every _, packet in after.packets {
-      if after.history[at].packet is not none
+      if is_new_claim(before, after, after.history[at])
           and packet.stage is :waiting
           and has_reviewer(before, packet.company, after.history[at].opened) {
         has_reviewer(after, packet.company, after.history[at].opened)
@@ -158,6 +192,7 @@ spec fn strands_nothing(before: Ledger, after: Ledger) -> Bool {
 pub spec fn is_dated(before: Ledger, after: Ledger, now: Moment) -> Bool {
   every at, entry in after.history {
     before.history.get(at) == entry
+      or (at >= before.history.size and is_carried_over(before, after, entry))
       or if entry.last_seen is none {
         (at < before.history.size or entry.opened == now) and (entry.closed else now) >= now
       } else {
@@ -170,6 +205,7 @@ pub spec fn is_dated(before: Ledger, after: Ledger, now: Moment) -> Bool {
 pub spec fn acts_only_as(analyst: Str, before: Ledger, after: Ledger) -> Bool {
   identical(after.analysts, before.analysts)
     and identical(after.rivals, before.rivals)
+    and keeps_companies(before, after)
     and (every at, entry in after.history {
       (entry.analyst == analyst and entry.packet is not none) or before.history.get(at) == entry
     })
@@ -373,19 +409,69 @@ pub fn Ledger.withdraw(edit self, name: Name) {
 // so her claim is recorded again under that company. The first record stays, or a refiling that was
 // itself a mistake would lift a bar.
 pub fn Ledger.refile(edit self, name: Name, company: Name) {
+  claim succeeds
+    == ((old @packets).get(name) is some(was)
+      and was.stage is :waiting
+      and (old @rivals).has(company))
+
+  claim if fails or (old @packets).get(name)?.company == company { identical(self, old self) }
+  claim if succeeds { @packets.get(name) == Packet { company, stage: :waiting } }
+
+  // Every packet keeps its name and its place, and all that's added is copies of this one's claims.
+  claim @packets.keys() == (old @packets).keys()
+  claim every other, was in old @packets { other == name or @packets.get(other) == was }
+  claim identical(self, Ledger { ..old self, packets: @packets, history: @history })
+  claim every at, entry in @history {
+    (old @history).get(at) == entry
+      or (entry.packet == name and is_carried_over(old self, self, entry))
+  }
+
+  // It lifts nobody's bar.
+  claim every analyst: Name, other: Name, then: Moment {
+    if is_eligible(self, analyst, other, then) { is_eligible(old self, analyst, other, then) }
+  }
+
+  // Nobody who has held it is eligible for a new rival until a period after she returned it.
+  claim if succeeds and (old @packets).get(name)?.company != company {
+    every entry in old @history {
+      every rival: Name, then: Moment {
+        if entry.packet == name
+            and @are_rivals(rival, company)
+            and is_eligible(self, entry.analyst, rival, then) {
+          entry.closed is some(closed) and then - closed >= @period
+        }
+      }
+    }
+  }
+
   packet = @packets.get(name) else fail Refusal.unknown_packet(name)
   if packet.stage is not :waiting { fail Refusal.not_waiting(name) }
   if not @rivals.has(company) { fail Refusal.unknown_company(company) }
   if packet.company == company { return }
 
-  claims = @history.filter(entry => entry.packet == name)
-  var recorded = Set.of(claims)
-  for entry in claims {
-    refiled = Exposure { ..entry, company }
-    if recorded.add(refiled) { @history.push(refiled) }
+  @history.append(missing_copies(@history.filter(entry => entry.packet == name), company))
+  @packets[name] = Packet { company, stage: :waiting }
+}
+
+// Returns a copy under this company of each claim that doesn't have one among them yet.
+fn missing_copies(claims: [Exposure], company: Name) -> List<Exposure> {
+  claim every made in result {
+    any entry in claims { made == Exposure { ..entry, company } }
   }
 
-  @packets[name] = Packet { company, stage: :waiting }
+  claim every entry in claims {
+    claims.has(Exposure { ..entry, company }) or result.has(Exposure { ..entry, company })
+  }
+
+  var recorded = Set.of(claims), copies = List<Exposure>()
+  for entry in claims {
+    invariant every known in recorded { claims.has(known) or copies.has(known) }
+
+    refiled = Exposure { ..entry, company }
+    if recorded.add(refiled) { copies.push(refiled) }
+  }
+
+  copies
 }
 
 pub fn Ledger.check_active(self, name: Str) {

@@ -8,7 +8,7 @@ import time
 import ./bundle
 import ./client
 import ./desk
-import ./ledger { UserId, follows_the_rules, is_dated, is_disclosure_of }
+import ./ledger { Ledger, UserId, follows_the_rules, is_dated, is_disclosure_of }
 import ./names { Name }
 import ./periods { GivenPeriod }
 import ./refusals { Refusal }
@@ -100,6 +100,8 @@ Delivery is cli.Cli { into as "--into FOLDER", analyst as "--for ANALYST" }
 
 // Carries out the command, and returns what to print.
 fn run(folder: Path, command: Command) -> Text {
+  claim before Ledger.refile(_, packet, company) { command == :refile(packet, company) }
+
   match command {
     :init(setup) => {
       desk.create(folder, setup.period.length)
@@ -163,6 +165,14 @@ fn disclose(folder: Path, analyst: Name, company: Name, last_seen: time.Date?) -
 }
 
 fn refile(folder: Path, packet: Name, company: Name) -> Text {
+  // There's no report until the packet has been saved as that company's, even if it already was.
+  claim if succeeds {
+    last desk.save(_, saved) returned _ and saved.packets.get(packet)?.company == company
+  }
+
+  // The ledger is all that it writes, so no papers change.
+  claim never uses files except [files.read, io.lock, desk.save]
+
   desk.change(folder, (edit ledger, now) => {
     ledger.refile(packet, company)
     reports.gaps(ledger, now)
