@@ -88,6 +88,22 @@ other's bar ended, however long ago. In `history` and `rivals`, disclosures foll
 A program from before disclosures calls a desk that has one damaged, and leaves it alone. So restart
 `serve` when you upgrade.
 
+## A packet that was added under the wrong company
+The officer can say whose papers a waiting packet really holds. It keeps its name, its papers and its
+place in the queue.
+
+    reviewdesk refile acme-2 globex              # packet, and its real company
+
+That's carried out even if it leaves a packet without anyone, and prints "Work left without anyone", as
+`retire` does.
+
+Anyone who has held and returned the packet saw the new company's papers. So her claim is copied under
+that company, with the same dates, and `history` shows both. She stays tied to the old company too,
+since `refile` never lifts a bar. Refiling it back doesn't undo the copy, so check the name first.
+
+A program from before `refile` calls such a desk damaged, and leaves it alone, so here too restart
+`serve` when you upgrade.
+
 ## What you can rely on
 **Proved,** of every change that a command saves, compared with the ledger that it loaded:
 - A new claim comes at least a whole period after its analyst gave up any known rival's packet, and
@@ -96,7 +112,10 @@ A program from before disclosures calls a desk that has one damaged, and leaves 
   or an ongoing disclosure is to close it, at a time no earlier than it began. A dated one is never
   edited.
 - No analyst is removed. An account stays with its analyst, and isn't given to a second one.
-- No packet is removed or changes company, and one that's finished or withdrawn stays so.
+- No packet is removed, and one that's finished or withdrawn stays so. Only `refile` changes a packet's
+  company, and only while it waits.
+- If each claim was on record under the company that its packet has, it still is. The copies that
+  `refile` adds for that keep their claims' dates, have ended, and aren't "new claims" in this list.
 - A new claim or ongoing disclosure is dated by the clock, as read after the lock was taken. A return,
   a finish or an end of access is dated no earlier than that. A dated disclosure covers its whole day,
   which has begun by then.
@@ -110,9 +129,11 @@ A program from before disclosures calls a desk that has one damaged, and leaves 
   opens is the one at that packet's path. That no two packets share a path, and that the files then
   arrive, is only tested.
 - The service acts as the analyst whose user ID the kernel gave. Her request changes nobody else's
-  claims, and no disclosure, analyst or rivalry. That her `history` prints only her own claims and
-  disclosures is only tested.
+  claims, and no disclosure, analyst, rivalry or packet's company. That her `history` prints only her
+  own claims and disclosures is only tested.
 - `disclose` has a report to print only once the desk has durably saved a ledger with that disclosure.
+- `refile` has one only once the desk has durably saved a ledger with the packet under that company. It
+  writes nothing but the ledger, so no papers change.
 
 **Proved,** of the answers that the commands use. Passing them the right ledger and time, and
 printing them, is only tested.
@@ -125,6 +146,10 @@ printing them, is only tested.
   analyst's on that company if there is one, and no other claim or disclosure.
 - A disclosure's clashes are exactly as described above. They include every claim or disclosure of
   hers on a rival that was in force at any moment when it was.
+- A refiling is refused only for an unknown packet or company, or a packet that isn't waiting. Then, or
+  if the company is the same, nothing changes. Otherwise it changes no packet's name or place and no
+  other packet, and lifts no bar. Nobody who has held the packet is eligible for the new company's
+  rivals until a period after she returned it. That no copy is made twice is only tested.
 - The work left without anyone is exactly the packets that are waiting or have a barred holder, and
   that no analyst would be granted.
 - The choice of packet is one that would be granted if there is any, and no other comes before it by
@@ -143,7 +168,7 @@ These cover commands that run to their end, and trust Stet's libraries and the k
   rivalry, disclosure and history reports are also compared with an independent model, on six
   companies and up to five analysts.
 - A desk with 100,000 claims, 2,000 companies and 500 analysts, and then with 100,000 disclosures too.
-  Each command took about half a second or less.
+  Each command took about half a second or less, even refiling a packet with 100,000 more claims on it.
 
 **Checked at run time:** the desk's owner and modes, the way to it, and that the ledger is consistent
 when it's read. It's proved that the owner, the modes and the way are checked before each use of the
@@ -155,5 +180,5 @@ disk.
 second user has tried to get in. Root, the officer and the machine's clock are trusted. A folder
 that's opened up just after a check isn't noticed until the next one, and a swap that was made while
 it was open isn't noticed once it's closed again, if the desk then passes the checks.
-Restoring an old copy of the desk forgets the claims and disclosures since. Papers can't be taken back
-once their delivery has begun.
+Restoring an old copy of the desk forgets the claims, disclosures and refilings since. Papers can't be
+taken back once their delivery has begun.
