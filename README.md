@@ -105,58 +105,62 @@ A program from before `refile` calls such a desk damaged, and leaves it alone, s
 `serve` when you upgrade.
 
 ## What you can rely on
-**Proved,** of every change that a command saves, compared with the ledger that it loaded:
-- A new claim comes at least a whole period after its analyst gave up any known rival's packet, and
-  never while she holds one. The same goes for the end of each of her disclosures on a rival.
+The proofs cover commands that run to their end, and trust Stet's libraries and the kernel. They go by
+what's on the desk's record at the time, so a later rivalry, disclosure or refiling can show that an
+analyst already has a rival's papers. The desk's record is called its ledger.
+
+**Proved,** of every change that a command saves:
+- An analyst gets no new claim while she holds a rival's packet, or for a whole period after she gave
+  it up. The same goes for a disclosure on a rival, until a whole period after it ended.
 - No claim, disclosure or rivalry is removed, and the period doesn't change. The only edit to a claim
-  or an ongoing disclosure is to close it, at a time no earlier than it began. A dated one is never
+  or an ongoing disclosure is to end it, at a time no earlier than it began. A dated one is never
   edited.
 - No analyst is removed. An account stays with its analyst, and isn't given to a second one.
 - No packet is removed, and one that's finished or withdrawn stays so. Only `refile` changes a packet's
   company, and only while it waits.
-- If each claim was on record under the company that its packet has, it still is. The copies that
-  `refile` adds for that keep their claims' dates, have ended, and aren't "new claims" in this list.
-- A new claim or ongoing disclosure is dated by the clock, as read after the lock was taken. A return,
-  a finish or an end of access is dated no earlier than that. A dated disclosure covers its whole day,
-  which has begun by then.
+- When a packet is refiled, each earlier claim on it is also on record under the new company, with the
+  same dates. Such a copy doesn't count as a new claim in this list.
+- A new claim or ongoing disclosure is dated by the clock, after any wait for other commands. A return,
+  a finish or an end of access is never backdated. A dated disclosure covers its whole day, which can't
+  be in the future.
 - Each waiting packet that had an eligible reviewer before a claim still has one after it. She may be
   a rival packet's last reviewer too, and then both packets are stuck.
 - A packet has at most one holder.
 
 **Proved,** of papers and accounts:
-- A delivery begins only once the desk has durably saved a ledger in which that analyst holds the
-  packet and is clear of its company's rivals, by her claims and her disclosures. The file that it
-  opens is the one at that packet's path. That no two packets share a path, and that the files then
-  arrive, is only tested.
-- The service acts as the analyst whose user ID the kernel gave. Her request changes nobody else's
-  claims, and no disclosure, analyst, rivalry or packet's company. That her `history` prints only her
-  own claims and disclosures is only tested.
-- `disclose` has a report to print only once the desk has durably saved a ledger with that disclosure.
-- `refile` has one only once the desk has durably saved a ledger with the packet under that company. It
-  writes nothing but the ledger, so no papers change.
+- A delivery begins only once it's safely on disk that the analyst holds the packet, and only if no
+  claim or disclosure bars her from its company. The papers that the desk opens are those stored under
+  that packet's name. That they're the folder that was added, and that they arrive, is only tested.
+- The service acts as the analyst whose account is calling. Her request changes nobody else's claims,
+  and no disclosure, analyst, rivalry or packet's company. That her `history` prints only her own claims
+  and disclosures is only tested.
+- `disclose` and `refile` report only once the disclosure or the packet's new company is safely on disk.
+  `refile` writes nothing but the ledger, so no papers change.
 
-**Proved,** of the answers that the commands use. Passing them the right ledger and time, and
-printing them, is only tested.
-- An active analyst is granted a waiting packet unless she's barred from it, or is a waiting rival
-  packet's last reviewer. A holder can always return her packet, and can finish it unless she's barred.
+**Proved,** of how the commands decide. Passing them the right ledger and time, and printing the answers,
+is only tested.
+- An analyst who hasn't retired is granted a waiting packet unless she's barred from it, or is a waiting
+  rival packet's last reviewer. A holder can always return her packet, and can finish it unless she's
+  barred.
 - A rivalry's affected claims are exactly the claims and disclosures on either company that still bar
-  rivals. One is a conflict exactly when its analyst is tied to both.
+  rivals. One is a conflict exactly when its analyst is still tied to both.
 - A disclosure is refused only for an unknown analyst or company, or a day after today. It's added
-  unless it's a repeat, and nothing else changes. `end-access` closes an ongoing disclosure of that
-  analyst's on that company if there is one, and no other claim or disclosure.
-- A disclosure's clashes are exactly as described above. They include every claim or disclosure of
-  hers on a rival that was in force at any moment when it was.
-- A refiling is refused only for an unknown packet or company, or a packet that isn't waiting. Then, or
-  if the company is the same, nothing changes. Otherwise it changes no packet's name or place and no
-  other packet, and lifts no bar. Nobody who has held the packet is eligible for the new company's
-  rivals until a period after she returned it. That no copy is made twice is only tested.
-- The work left without anyone is exactly the packets that are waiting or have a barred holder, and
-  that no analyst would be granted.
-- The choice of packet is one that would be granted if there is any, and no other comes before it by
-  steps 1 to 4. Step 1 goes by a forecast of the claim's effect. That the forecast matches what
-  `status` then lists is only tested, and so is step 5.
-
-These cover commands that run to their end, and trust Stet's libraries and the kernel.
+  unless it's a repeat, and nothing else changes. `end-access` ends the analyst's ongoing disclosure on
+  that company if there is one, and no other claim or disclosure.
+- A disclosure's clashes are exactly as described above. For this it begins on its `--last-seen` day or,
+  if it's ongoing, when it's recorded. So a clash with her access before then can be missed.
+- A refiling is refused only for an unknown packet or company, or a packet that isn't waiting. A refusal
+  changes nothing, and nor does giving the company that the packet already has.
+- A refiling lifts no bar, and changes no other packet and no packet's name or place in the queue.
+  Whoever has held the packet is barred from the new company's rivals until a period after she returned
+  it. That no claim is copied twice is only tested.
+- "Work left without anyone" is exactly the packets that are waiting or have a barred holder, and that
+  no analyst would be granted next. Each packet is judged alone, so "none" doesn't mean that there are
+  enough analysts for all of them. Two rival packets whose holders are barred aren't listed even if
+  they have just one replacement between them.
+- A claim that names no packet gets one if any would be granted, and no other comes before it by steps
+  1 to 4. Step 1 goes by a forecast of the claim's effect. That the forecast matches what `status` then
+  lists is only tested, and so is step 5.
 
 **Also only tested:**
 - That the lock is held until the save, so that commands take turns, and that the ledger reads back
@@ -170,11 +174,11 @@ These cover commands that run to their end, and trust Stet's libraries and the k
 - A desk with 100,000 claims, 2,000 companies and 500 analysts, and then with 100,000 disclosures too.
   Each command took about half a second or less, even refiling a packet with 100,000 more claims on it.
 
-**Checked at run time:** the desk's owner and modes, the way to it, and that the ledger is consistent
-when it's read. It's proved that the owner, the modes and the way are checked before each use of the
-ledger, and again after a wait for its lock, and that the check goes on past no folder or link that
-breaks the rule. That it visits the ones that Linux does is only tested, on drawn paths and a real
-disk.
+**Checked at run time:** that the ledger is consistent, and the owners and modes of the desk's folder,
+its private folder and the way to them. It's proved that those owners and modes are checked before each
+use of the ledger, and again after any wait for other commands, and that the check stops at the first
+folder or link that's at fault. That it takes the same way as Linux does is only tested. A link inside
+the private folder only has to stay within the desk, so don't point one at a folder that others can use.
 
 **Not covered:** The tests run under one real account. Other callers are only simulated, so no
 second user has tried to get in. Root, the officer and the machine's clock are trusted. A folder
