@@ -88,3 +88,75 @@ Each of these was seen, and could hurt a user, but may be meant.
 - **Three gaps that the owner has already accepted are as NOTES.md says.** A claim may use up the last
   replacement for a holder in conflict. A stalled delivery can be finished while she holds a rival's
   packet. A claim is granted after its analyst has hung up.
+
+## 2027-01-09, of c773df6
+A second look at the same code, where the review above didn't go. Two more bugs, both in `add-packet`.
+Neither gave an analyst a rival's papers.
+
+### What was tried
+All of it was on the built program, under one account.
+- A packet's folder that was renamed, swapped, emptied or written to while it was being added.
+- Two deliveries into one folder, a rival's delivery over what a killed one left, a transfer that stalled
+  for 70 s, a limit on file size, closed outputs, and the order of the real syncs and renames.
+- 300,000 files, thousands of random file names, names that look like unfinished saves, empty arguments,
+  odd user IDs, and names such as `none`, `null` and `help`.
+- 4,000 random desks, against a new model written from README.md. The choice of packet, in all five
+  steps, and the packets under "Work left without anyone" agreed every time.
+- Disclosures while eight callers kept the service busy, and up to 2,000 companies that are all rivals.
+
+### Bugs, worst first
+In each, REVIEW_DESK is `desk`, and this has been run. The large file only makes the copy last a while.
+
+    reviewdesk init --period 90d; reviewdesk add-company acme; reviewdesk enroll bob
+    mkdir -p in/notes; truncate -s 2G in/a-scan; echo x > in/notes/prices; echo x > in/terms
+
+**1. Papers that are renamed while `add-packet` runs are left out of the packet, with no warning.**
+
+    (sleep 0.3; mv in/notes in/annex; mv in/terms in/terms-final) &
+    reviewdesk add-packet acme-1 acme in
+    reviewdesk claim acme-1 --for bob --into out; ls out
+
+- Right: the packet has the terms and the prices, under either name, or `add-packet` fails, as it does
+  when a file is overwritten while it's read. They were in the folder all along, and NOTES.md says that
+  a packet "holds the folders and regular files that were there when it was added".
+- Seen: both commands exit with 0, and `out` has only a-scan. Nothing tells the officer or bob, who would
+  review the deal without its terms. The packet can't be added again under its name. With 20 files of
+  30 MB that were renamed during the copy, 11 arrived.
+
+**2. If the desk is replaced while `add-packet` runs, the new desk gets a packet that has no papers.**
+It's set off as bug 2 above is, but without the service, and it's much less likely.
+
+    (sleep 0.3; mv desk old; reviewdesk init --period 90d; reviewdesk add-company acme
+      reviewdesk enroll bob) &
+    reviewdesk add-packet acme-1 acme in
+    reviewdesk claim --for bob --into out
+
+- Right: one desk gets both the packet and its papers, or `add-packet` fails.
+- Seen: it exits with 0. The papers are stored in `old`, which doesn't list the packet, and the new desk
+  lists it as waiting. The claim fails with "no such file or folder", and the name is used up.
+
+### For the owner to decide
+Each of these was seen, and could hurt a user, but may be meant.
+- **A rivalry's report doesn't show that someone has worked for both sides, once one bar has ended.** Bob
+  held acme's and globex's packets together, finished acme's, and still held globex's a period later.
+  `rivals` said only "barred from acme", and he could finish. `disclose` would call such an overlap a clash.
+- **A finished packet can't be refiled,** as the ticket asks. So bob, who had finished acme's papers under
+  the wrong company, was then given a rival's. README.md doesn't point the officer to `disclose` for this.
+- **A packet that has nobody can be kept waiting for ever.** While globex's waited for bob's bar to end,
+  each claim that named no packet gave him another of acme's, which started the bar again.
+- **A claim that names no packet hands back the one that she has just returned.** Bob got the same packet
+  three times running, though two others were waiting.
+- **`add-packet` doesn't say when it leaves work without anyone.** With one analyst, adding a rival's
+  packet made both stuck, and printed nothing.
+- **A file that's still being written is stored cut short.** `add-packet` kept 2 MB of what became 10 MB,
+  and exited with 0.
+- **Ctrl-C during a delivery leaves confidential papers in a hidden folder,** such as
+  .partial-tree-of-mine. It stays if she fetches them again into a folder of another name.
+- **In a huge sector, a claim that names no packet can fail at the service.** With 1,000 mutual rivals,
+  each with a packet waiting, and two untied analysts, it was stopped after 10 s with "the transfer was cut
+  short". With `--for` it took 32 s, or 130 s with 2,000 rivals. With 200 it took under a second, and
+  naming the packet took 1.5 s with 1,000. It's not counted as a bug, since no firm is likely to have that many.
+- **Three more gaps are as NOTES.md and README.md say.** A mistyped `--uid` can't be corrected, so it
+  keeps the wrong account tied to her name. A false socket on an analyst's own way made `finish` exit
+  with 0 while she still held the packet. Restoring an old ledger lifted a bar without warning, and let
+  `add-packet` overwrite the stored papers of a packet that had been added since.
