@@ -60,3 +60,58 @@ test "a link isn't packed" {
   file_details.make_symlink("/etc/passwd", "in/notes/link")
   expect packed("in") fails Problem.has_link("notes/link")
 }
+
+// All that's in "in", where a path that ends in a slash is a folder.
+const places: List<Text> = ["a", "b/", "b/a", "b/b/", "b/b/a", "b/c/", "c", "d/", "d/a"]
+
+// What someone else does to one of those, or beside them. A Folder is where the new name goes.
+type Meddling = add_file(Folder) | add_folder(Folder) | remove | rename(Folder) | grow | shrink
+
+table Folder | path: Str {
+  top        | "in"
+  early      | "in/b/c"
+  late       | "in/d"
+}
+
+// Returns false if it can't be done to that place.
+fn meddle(place: Str, meddling: Meddling) -> Bool {
+  path = "in/{place.trim_suffix("/")}"
+  match meddling {
+    :add_file(folder) => io.save(system.any_path("{folder.path}/0"), "")
+    :add_folder(folder) => io.make_folders(system.any_path("{folder.path}/0"))
+    :remove => io.remove_tree(system.any_path(path))
+    :rename(folder) if folder.path.starts_with(path) => return false
+    :rename(folder) => io.rename(system.any_path(path), system.any_path("{folder.path}/0"))
+    :grow | :shrink if place.ends_with("/") => return false
+    :grow => io.open_to_write(system.any_path(path)).add("more")
+    :shrink => io.open_to_write(system.any_path(path)).resize(1)
+  }
+
+  true
+}
+
+test "whatever changes in a folder, and at whichever point of the copy, it isn't packed" (
+  meddling: Meddling,
+) {
+  for place in places {
+    path = system.any_path("in/{place}")
+    if place.ends_with("/") { io.make_folders(path) } else { Fs.files["in/{place}"] = [1, 2, 3] }
+  }
+
+  // There's a piece for each place, and one more for each file's bytes.
+  place = each(places)
+  turn = each(0..places.size + places.count(name => not name.ends_with("/")))
+  var pieces = 0, has_changed = false, message = ""
+  pack("in", _ => {
+    if pieces == turn {
+      has_changed = meddle(place, meddling) catch e { panic("couldn't meddle: {e}") }
+    }
+
+    pieces += 1
+  }) catch Problem(problem) {
+    message = problem.message()
+  }
+
+  expect pieces > turn
+  expect message.starts_with("the folder in changed") == has_changed
+}

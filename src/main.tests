@@ -232,6 +232,48 @@ test "two packets of one name can't mix up their companies and papers" with scen
   )
 }
 
+// Runs the command, and has `meddle` run just before its nth file operation, if it gets that far.
+fn run_with_pause(command: Str, n: Int, meddle: concurrent fn()) -> CommandResult {
+  (outcome, meddled) = sim.pause_at_file_operation(n, 1m, () => run_command(command), _ => meddle())
+  if n == max_operations { expect meddled is none }  // So no operation was left out.
+  outcome
+}
+
+const max_operations = 120
+
+fn move(from: Path, to: Path) { main_host().run_function(() => io.rename(from, to)) }
+
+// Each file below a folder, by its path from there, with its contents.
+fn files_in(folder: Str) -> Map<Text, List<u8>> {
+  var found = Map<Text, List<u8>>()
+  for path, contents in main_host().edit_disk(disk => disk.files) {
+    if path.strip_prefix("{folder}/") is some(name) { found[name] = contents }
+  }
+
+  found
+}
+
+test "whenever papers are moved, the analyst gets all that the folder held, or there's no packet"
+    with scenarios {
+  with_desk(() => {
+    for name in ["a/prices", "scan", "z/notes"] { write_file("in/acme/{name}", name) }
+    before = files_in("in/acme")
+    outcome = run_with_pause(
+      "add-packet acme-1 acme in/acme",
+      each(1..=max_operations),
+      () => move("in/acme/z", "in/acme/a/annex"),
+    )
+
+    if outcome.exit_code != 0 {
+      expect outcome.exit_code == 3 and outcome.stderr.contains("the folder in/acme changed")
+      _ = ok("add-packet acme-1 acme in/acme")
+    }
+
+    _ = ok("claim acme-1 --for bob --into out")
+    expect files_in("out") == before or files_in("out") == files_in("in/acme")
+  })
+}
+
 fn with_packets(scene: fn()) {
   with_desk(() => {
     _ = ok("add-packet acme-1 acme in/acme")
