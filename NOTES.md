@@ -22,6 +22,7 @@
 11. A disclosure's report misses no clash, and no work that's left without anyone.
 12. Refiling changes no packet's name, papers or place in the queue, and no other packet's company.
 13. Once `refile` has reported, the packet is handed out as its new company's, even after a crash.
+14. A packet is never queued with papers missing.
 
 ## Other rules
 - A bar begins at the claim, and ends one period after she returns or finishes the packet.
@@ -79,6 +80,8 @@
 - A packet holds the folders and regular files that were there when it was added. A symbolic link is
   refused. Pipes, sockets and devices are left out, and so is what an unfinished save or delivery
   left behind, such as .partial-tree-of-mine. Modes and times aren't kept.
+- During its copy, a packet's folder counts as changed if any file or folder in it gets a new
+  modification time. So even a `touch`, a change that's undone or a new pipe fails `add-packet`.
 - Papers go into a new folder that only its owner can open, which appears whole or not at all.
 - Names are up to 200 of a-z, 0-9, ".", "_" and "-", and start with a letter or a digit.
 - Names aren't kept secret from enrolled analysts, since a refusal can name another waiting packet.

@@ -35,6 +35,11 @@ The last command prints:
 Give the period in days, since it can't be changed. The unit `m` is refused, as it could be taken for
 months.
 
+Leave a packet's folder alone while it's copied. If a file or folder in it appears, goes, is renamed or
+changes size, `add-packet` fails and says that the folder changed. Nothing is queued, so run it again.
+It can only see what changes during the copy: a file whose writer pauses throughout is stored as far as
+it had got. An edit that keeps both a file's size and its modification time can be missed too.
+
 There are also `status`, `withdraw PACKET` and `retire ANALYST`.
 
 ## The analysts
@@ -168,6 +173,7 @@ is only tested.
   failing disk.
 - That `init` refuses a period in `m`, keeps any other as it's given and never replaces a desk, even
   one that has lost its ledger, and that nobody retires while she holds a packet.
+- That `add-packet` notices a change to its folder, at each point of the copy.
 - That each command does what its name says, by examples. The ledger, the choice and the rows of the
   rivalry, disclosure and history reports are also compared with an independent model, on six
   companies and up to five analysts.

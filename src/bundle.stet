@@ -2,6 +2,7 @@
 // is a frame of JSON, and a file's bytes follow its frame. An end mark shows that nothing was lost.
 import error
 import file_trees { TreeWriter }
+import io
 import json { Json }
 import streams { Buffer }
 import system
@@ -11,11 +12,12 @@ type Entry = folder(Text) | file(Text, Size) | end
 
 Entry is Json { is_saved = true }
 
-pub type Problem = has_link(Text) | cut_short | garbled
+pub type Problem = has_link(Text) | folder_changed(Text) | cut_short | garbled
 
 pub fn Problem.message(self) -> Text {
   match self {
     :has_link(path) => "{path} is a symbolic link, which a packet can't hold"
+    :folder_changed(path) => "the folder {path} changed while it was being copied"
     :cut_short => "the transfer was cut short"
     :garbled => "the transfer was garbled"
   }
@@ -31,15 +33,76 @@ pub fn read_frame<E>(edit input: Buffer, source: fn() -> List<u8>? fails E) -> L
   copy input.read(size)
 }
 
+// Adds the folder as it was at one moment, or fails. The reader passes over whatever is renamed or
+// added behind its back, so the folder is surveyed before and after.
+pub fn pack<E>(folder: Path, add: fn([u8]) fails E | io.Error) {
+  before = survey(folder)
+  pack_entries(folder, before, add) catch e {
+    check_unchanged(folder, before)  // A change can show up as some other failure.
+    fail e
+  }
+
+  check_unchanged(folder, before)
+  add(frame(json.encode(Entry.end)))
+}
+
 // A link is refused, since it could lead to another company's papers.
-pub fn pack<E>(folder: Path, add: fn([u8]) fails E) {
+fn pack_entries<E>(folder: Path, expected: Survey, add: fn([u8]) fails E | io.Error) {
+  // A change that's undone within one tick of the disk's clock shows only in what was read.
+  var unread = Set.of(expected.keys().filter(path => not path.is_empty()))
   file_trees.read_tree(folder, (step, bytes) => match step {
-    :folder(path, _) => add(frame(json.encode(Entry.folder(system.decode_file_name(path)))))
-    :file(path, size, _) => add(frame(json.encode(Entry.file(system.decode_file_name(path), size))))
+    :folder(path, _) => {
+      if not unread.swap_remove(path) { fail changed(folder) }
+      add(frame(json.encode(Entry.folder(system.decode_file_name(path)))))
+    }
+    :file(path, size, _) => {
+      if not unread.swap_remove(path) or expected[path].size != size { fail changed(folder) }
+      add(frame(json.encode(Entry.file(system.decode_file_name(path), size))))
+    }
     :link(path, _, _) => fail Problem.has_link(system.decode_file_name(path))
     :bytes => add(bytes)
-    :done => add(frame(json.encode(Entry.end)))
+    :done => if not unread.is_empty() { fail changed(folder) }
   })
+}
+
+fn changed(folder: Path) -> Problem { :folder_changed(folder.display()) }
+
+// The size, time and identity of each file and folder that belongs in a bundle, by its path. The
+// top's is empty. A folder's time moves whenever a name in it comes or goes.
+type Survey = Map<List<u8>, io.Stat>
+
+fn survey(folder: Path) -> Survey {
+  var found = Survey()
+  file_trees.walk(folder, entry => {
+    if file_trees.is_unfinished(entry.name) { return :skip }
+    match entry.event {
+      :found(:file | :folder) => {
+        now = file_trees.metadata_of(entry) else fail changed(folder)
+        found[entry.relative_path] = io.Stat {
+          kind: now.kind,
+          size: now.size,
+          modified: now.modified,
+          device: now.device,
+          inode: now.inode,
+        }
+      }
+      :failed(:missing | :not_folder | :busy) => fail changed(folder)
+      :failed(reason) => fail file_trees.error_at(entry, reason)
+      :found(_) | :leaving(..) => {}
+    }
+
+    :enter
+  })
+
+  found
+}
+
+fn check_unchanged(folder: Path, before: Survey) {
+  after = survey(folder) catch io.Error { reason: :missing | :not_folder | :busy, .. } {
+    fail changed(folder)
+  }
+
+  if after != before { fail changed(folder) }
 }
 
 // Creates a private folder, which appears only once `fill` has succeeded. Whatever could be packed

@@ -239,7 +239,7 @@ fn run_with_pause(command: Str, n: Int, meddle: concurrent fn()) -> CommandResul
   outcome
 }
 
-const max_operations = 120
+const max_operations = 200
 
 fn move(from: Path, to: Path) { main_host().run_function(() => io.rename(from, to)) }
 
