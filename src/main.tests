@@ -1299,3 +1299,58 @@ test "two refilings at once take turns" with scenarios {
     ])
   })
 }
+
+// Ann holds a packet of each company, which aren't yet rivals. She may have returned Acme's.
+fn ledger_with_two_claims(others: [Text], has_returned: Bool) -> Text {
+  [
+    `{"period":315360000,"rivals":{"acme":[],"globex":[]},"analysts":{"ann":{"is_retired":false}`,
+    others.map(name => `,"` + name + `":{"is_retired":false}`).join(""),
+    `},"packets":{"acme-1":{"company":"acme","stage":`,
+    if has_returned { `"waiting"` } else { `{"held":0}` },
+    `},"globex-1":{"company":"globex","stage":{"held":1}}},"history":[`,
+    `{"analyst":"ann","packet":"acme-1","company":"acme","opened":"2026-12-01T09:00:00.000Z"`,
+    if has_returned { `,"closed":"2026-12-05T18:00:00.000Z"` } else { "" },
+    `},{"analyst":"ann","packet":"globex-1","company":"globex",`,
+    `"opened":"2026-12-02T09:00:00.000Z"}]}`,
+  ].join("")
+}
+
+test "two held packets that have one replacement between them are stuck" with scenarios {
+  with_older_desk(ledger_with_two_claims(["bob"], has_returned: false), () => {
+    conflicts = """
+      acme and globex are rivals.
+      Affected claims:
+        ann  acme-1    held  CONFLICT: also tied to globex
+        ann  globex-1  held  CONFLICT: also tied to acme
+
+      """
+    stuck = """
+      Work left without anyone:
+        acme-1    stuck: everyone eligible is a rival packet's last reviewer
+        globex-1  stuck: everyone eligible is a rival packet's last reviewer
+
+      """
+    expect ok("rivals acme globex") == conflicts + stuck
+    expect ok("status").ends_with(stuck)
+
+    write_file(ledger_file, ledger_with_two_claims(["bob", "cy"], has_returned: false))
+    expect ok("rivals acme globex") == conflicts + no_gaps
+  })
+}
+
+test "a waiting packet isn't stuck over a rival that's still held" with scenarios {
+  with_older_desk(ledger_with_two_claims(["bob"], has_returned: true), () => {
+    expect ok("rivals acme globex") == """
+      acme and globex are rivals.
+      Affected claims:
+        ann  acme-1    bars rivals until 2036-12-02T18:00:00.000Z  CONFLICT: also tied to globex
+        ann  globex-1  held                                        CONFLICT: also tied to acme
+      Work left without anyone:
+        globex-1  stuck: everyone eligible is a rival packet's last reviewer
+
+      """
+
+    _ = ok("add-packet acme-2 acme in/acme")
+    expect ok("claim acme-2 --for bob --into out") == "acme-2\n"
+  })
+}
