@@ -84,7 +84,8 @@ fn Model.fewest_left(self, who: Person, packet: Int) -> Int {
   poorer.map(other => after.reviewer_count(other)).min() else Int.max_value()
 }
 
-// A firm's packets fare alike, so looking ahead for just one of them keeps the model fast enough.
+// A firm's waiting packets fare alike, and so do its held ones that need someone. Looking ahead for
+// just one of them keeps the model fast enough.
 fn Model.oldest_of_each_firm(self, is_wanted: fn(Int) -> Bool) -> List<Int> {
   Firm.all
     .filter_map(
@@ -101,9 +102,10 @@ fn Model.needs_someone(self, packet: Int) -> Bool {
 
 fn Model.leaves_work_without_anyone(self, who: Person, packet: Int) -> Bool {
   after = @after_claim(who, packet)
-  after
-    .oldest_of_each_firm(other => after.needs_someone(other))
-    .any(other => after.gap(other) is not none and @gap(other) is none)
+  waiting = after.oldest_of_each_firm(other => after.is_waiting(other))
+  held =
+    after.oldest_of_each_firm(other => after.needs_someone(other) and not after.is_waiting(other))
+  (waiting + held).any(other => after.gap(other) is not none and @gap(other) is none)
 }
 
 // Narrows the packets to those that pass the test, unless none does.
@@ -124,13 +126,17 @@ fn Model.choice(self, who: Person) -> Int? {
   packets.first_where(packet => @fewest_left(who, packet) == most)
 }
 
-// Work is without anyone if its holder can't finish it, and nobody could claim it if she gave it
-// up.
+// Work is without anyone if nobody could claim it. If its holder can't finish it, that's asked once
+// all such work has been given up.
 fn Model.gap(self, packet: Int) -> Gap? {
   if not @needs_someone(packet) { return none }
   var freed = copy self
-  for edit sight in freed.sights {
-    if sight.packet == packet and sight.back is none { sight.back = @today }
+  if not @is_waiting(packet) {
+    for edit sight in freed.sights {
+      if sight.packet is some(held) and sight.back is none and not @may_review(sight.who, held) {
+        sight.back = @today
+      }
+    }
   }
 
   if Person.all.any(who => freed.may_claim(who, packet)) { return none }

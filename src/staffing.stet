@@ -213,26 +213,55 @@ fn Staffing.fewest_left(self, analyst: Name, company: Str) -> Int? {
 
 // Whether everyone who is eligible for this company is some rival packet's last reviewer.
 fn Staffing.is_stuck(self, company: Str) -> Bool {
-  claim result == (has_reviewer(@ledger, company, @now) and not has_taker(@ledger, company, @now))
+  claim result
+    == (has_reviewer(@ledger, company, @now) and not has_taker(@ledger, company, :as_it_is, @now))
 
   eligible = @pools[company].eligible
   not eligible.is_empty() and eligible.all(analyst => @fewest_left(analyst, company) == 0)
 }
 
-// The ledger would grant somebody a waiting packet of this company's.
-spec fn has_taker(ledger: Ledger, company: Str, now: Moment) -> Bool {
-  any name, _ in ledger.analysts { may_take(ledger, name, company, now) }
+// A packet is stalled if its holder has been barred from it since her claim.
+spec fn is_stalled(ledger: Ledger, packet: Packet, now: Moment) -> Bool {
+  packet.stage is :held(at)
+    and ledger.history.get(at) is some(entry)
+    and not is_eligible(ledger, entry.analyst, packet.company, now)
+}
+
+spec fn has_stalled(ledger: Ledger, company: Str, now: Moment) -> Bool {
+  any _, packet in ledger.packets {
+    packet.company == company and is_stalled(ledger, packet, now)
+  }
 }
 
 spec fn is_unstaffed(ledger: Ledger, packet: Packet, now: Moment) -> Bool {
-  packet.stage is :waiting
-    or (packet.stage is :held(at)
-      and ledger.history.get(at) is some(entry)
-      and not is_eligible(ledger, entry.analyst, packet.company, now))
+  packet.stage is :waiting or is_stalled(ledger, packet, now)
+}
+
+// The packets that are waiting, or those that would be once all stalled ones were returned. A
+// return changes nobody's eligibility, so that's all that it would change.
+type Queue = as_it_is | once_returned
+
+// She's the only one who could take over a stalled packet of one of the company's rivals.
+spec fn is_last_replacement(ledger: Ledger, name: Str, company: Str, now: Moment) -> Bool {
+  ledger.rivals.get(company) is some(rivals) and any rival in rivals {
+    has_stalled(ledger, rival, now) and is_only_one_eligible(ledger, name, rival, now)
+  }
+}
+
+// With this queue, the ledger would grant somebody a waiting packet of this company's.
+spec fn has_taker(ledger: Ledger, company: Str, queue: Queue, now: Moment) -> Bool {
+  any name, _ in ledger.analysts {
+    may_take(ledger, name, company, now)
+      and (queue is :as_it_is or not is_last_replacement(ledger, name, company, now))
+  }
 }
 
 spec fn is_left_without_anyone(ledger: Ledger, packet: Packet, now: Moment) -> Bool {
-  is_unstaffed(ledger, packet, now) and not has_taker(ledger, packet.company, now)
+  if packet.stage is :waiting {
+    not has_taker(ledger, packet.company, :as_it_is, now)
+  } else {
+    is_stalled(ledger, packet, now) and not has_taker(ledger, packet.company, :once_returned, now)
+  }
 }
 
 // Why a packet can't get a reviewer.
@@ -264,7 +293,7 @@ pub fn Staffing.gaps(self) -> Map<Name, Gap> {
   stuck = Set.of(@pools.keys().filter(company => @is_stuck(company)))
   prove every company, _ in @ledger.rivals {
     stuck.has(company)
-      == (has_reviewer(@ledger, company, @now) and not has_taker(@ledger, company, @now))
+      == (has_reviewer(@ledger, company, @now) and not has_taker(@ledger, company, :as_it_is, @now))
   }
 
   var gaps = Map<Name, Gap>()
@@ -319,7 +348,7 @@ spec fn keeps_taker(ledger: Ledger, tie: Tie, company: Str, now: Moment) -> Bool
 // The claim would be granted, and would add nothing to the work left without anyone.
 spec fn is_harmless(ledger: Ledger, tie: Tie, now: Moment) -> Bool {
   may_take(ledger, tie.analyst, tie.company, now) and every _, packet in ledger.packets {
-    if is_unstaffed(ledger, packet, now) and has_taker(ledger, packet.company, now) {
+    if is_unstaffed(ledger, packet, now) and has_taker(ledger, packet.company, :as_it_is, now) {
       keeps_taker(ledger, tie, packet.company, now)
     }
   }
@@ -346,7 +375,8 @@ fn Staffing.may_still_take(self, tie: Tie, name: Name, company: Str) -> Bool {
 // Whether somebody would be granted this company's packets now, and nobody after the tie.
 fn Staffing.loses_last_taker(self, tie: Tie, company: Str) -> Bool {
   claim result
-    == (has_taker(@ledger, company, @now) and not keeps_taker(@ledger, tie, company, @now))
+    == (has_taker(@ledger, company, :as_it_is, @now)
+      and not keeps_taker(@ledger, tie, company, @now))
 
   for name, _ in @ledger.analysts {
     if @may_still_take(tie, name, company) { return false }
@@ -373,7 +403,7 @@ proof fn keeps_distant_taker(ledger: Ledger, tie: Tie, company: Name, now: Momen
   require ledger.rivals.get(company) is some(rivals)
     and not ledger.are_rivals(tie.company, company)
     and every rival in rivals { not ledger.are_rivals(tie.company, rival) }
-  claim if has_taker(ledger, company, now) { keeps_taker(ledger, tie, company, now) }
+  claim if has_taker(ledger, company, :as_it_is, now) { keeps_taker(ledger, tie, company, now) }
 }
 
 spec fn lists_needy(needy: Set<Name>, ledger: Ledger, now: Moment) -> Bool {
@@ -402,7 +432,7 @@ fn Staffing.is_harmless(self, tie: Tie, needy: Set<Name>) -> Bool {
 
   near = @within_reach(tie.company)
   prove every company, _ in @ledger.rivals {
-    if not near.has(company) and has_taker(@ledger, company, @now) {
+    if not near.has(company) and has_taker(@ledger, company, :as_it_is, @now) {
       keeps_taker(@ledger, tie, company, @now)
     }
   } by {

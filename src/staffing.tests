@@ -162,6 +162,57 @@ test "the choice leaves no more work without anyone, unless every claim would" (
   }
 }
 
+// Half of the packets are claimed before any rivalry is known, so many holders end up barred.
+fn draw_firm_with_conflicts(edit rng: random.Rng) -> Ledger {
+  var ledger = Ledger.new(24h)
+  (staff_size, size) = (rng.between(2, 4), rng.between(3, 6))
+  for analyst in 0..staff_size { ledger.enroll("a{analyst}", none) }
+  for company in 0..size { ledger.add_company("c{company}") }
+  for packet in 0..rng.between(2, 8) {
+    ledger.add_packet("p{packet}", "c{rng.below(size)}")
+    if rng.below(2) == 0 { ledger.claim_packet("a{rng.below(2)}", "p{packet}", now) }
+  }
+
+  for company in 0..size {
+    for other in 0..company {
+      if rng.below(2) == 0 { ledger.declare_rivals("c{company}", "c{other}") }
+    }
+  }
+
+  ledger
+}
+
+test "returning the packets that their holders can't finish uncovers no gap in them" (seed: u64) {
+  var rng = random.new(seed)
+  for _ in 0..20 {
+    ledger = draw_firm_with_conflicts(edit rng)
+    var after = copy ledger, returned = List<Name>()
+    for claimed in ledger.history {
+      packet = claimed.packet else panic("nothing was disclosed")
+      ledger.check_may_read(claimed.analyst, packet, now) catch _ {
+        after.close_claim(claimed.analyst, packet, :returned, now)
+        returned.push(packet)
+      }
+    }
+
+    (listed, listed_after) = (Staffing(ledger, now).gaps(), Staffing(after, now).gaps())
+    for packet in returned { expect listed.get(packet) == listed_after.get(packet) }
+  }
+}
+
+test "the choice goes by what status lists, where many holders are barred" (seed: u64) {
+  var rng = random.new(seed)
+  for _ in 0..20 {
+    ledger = draw_firm_with_conflicts(edit rng)
+    staffing = Staffing(ledger, now)
+    for analyst, _ in ledger.analysts {
+      chosen = staffing.best_packet(analyst) catch :nothing_to_claim(_) { continue }
+      expect is_harmless_on_trial(ledger, analyst, chosen)
+        == ledger.packets.any((packet, _) => is_harmless_on_trial(ledger, analyst, packet))
+    }
+  }
+}
+
 test "rival packets that share one last reviewer are stuck" {
   var ledger = firm(["ann"], ["acme-1", "globex-1"], [("acme", "globex")])
   expect Staffing(ledger, now).is_stuck(each("acme", "globex"))
