@@ -23,6 +23,7 @@
 12. Refiling changes no packet's name, papers or place in the queue, and no other packet's company.
 13. Once `refile` has reported, the packet is handed out as its new company's, even after a crash.
 14. A packet is never queued with papers missing.
+15. No report misses a barred holder's packet that nobody could take over.
 
 ## Other rules
 - A bar begins at the claim, and ends one period after she returns or finishes the packet.
@@ -57,9 +58,9 @@
 - A packet that already has no eligible reviewer doesn't hold up other claims.
 - A claim or a disclosure is affected by a rivalry if it's on either company and still bars rivals.
   It's a conflict if its analyst has such a claim or disclosure on both.
-- "Work left without anyone" covers the whole desk. It includes stuck packets, and held ones whose
-  holder is in conflict and can't be replaced, because nobody is eligible or because everyone who is
-  eligible is a rival packet's last reviewer.
+- "Work left without anyone" covers the whole desk. It includes stuck packets. One whose holder is
+  barred is listed, with the same reason, exactly if it would be once all such packets were returned.
+  A waiting one is judged by the queue as it is, so it isn't stuck over a rival that's still held.
 - Each step in the choice of packet breaks the ties that the one before leaves. So step 3 also
   chooses among the companies that an analyst is already tied to. Step 1 looks one claim ahead.
 - Only the account that owns a desk can use its files. Even root is refused on another's desk.

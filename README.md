@@ -159,10 +159,10 @@ is only tested.
 - A refiling lifts no bar, and changes no other packet and no packet's name or place in the queue.
   Whoever has held the packet is barred from the new company's rivals until a period after she returned
   it. That no claim is copied twice is only tested.
-- "Work left without anyone" is exactly the packets that are waiting or have a barred holder, and that
-  no analyst would be granted next. Each packet is judged alone, so "none" doesn't mean that there are
-  enough analysts for all of them. Two rival packets whose holders are barred aren't listed even if
-  they have just one replacement between them.
+- "Work left without anyone" is exactly the waiting packets that no analyst would be granted, and the
+  barred holders' packets that none would be granted if all of those were waiting too. That the same
+  ones are listed once they're really returned is only tested. The report doesn't count heads, so "none"
+  doesn't mean that there are enough analysts for every packet.
 - A claim that names no packet gets one if any would be granted, and no other comes before it by steps
   1 to 4. Step 1 goes by a forecast of the claim's effect. That the forecast matches what `status` then
   lists is only tested, and so is step 5.

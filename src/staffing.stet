@@ -16,7 +16,9 @@ pub type Staffing {
   pub readonly ledger: read Ledger,
   pub readonly now: Moment,
   pools: Map<Name, Pool>,
+  stalled: Set<Name>,  // the companies that have a stalled packet
 }
+  claim every company: Name { @stalled.has(company) == has_stalled(@ledger, company, @now) }
   claim every company, _ in @ledger.rivals { @pools.has(company) }
   claim every company, pool in @pools { is_accurate(pool, @ledger, company, @now) }
 
@@ -62,7 +64,21 @@ pub fn Staffing.new(ledger: Ledger, now: Moment) -> Staffing {
     pools[company] = Pool { tied: ties[company], eligible, has_waiting: waiting.has(company) }
   }
 
-  Staffing { ledger, now, pools }
+  var stalled = Set<Name>()
+  for _, packet in ledger.packets {
+    invariant every company: Name {
+      stalled.has(company) == any done, other in ledger.packets {
+        not _rest.has(done) and other.company == company and is_stalled(ledger, other, now)
+      }
+    }
+
+    :held(at) = packet.stage else continue
+    if not pools[packet.company].eligible.has(ledger.history[at].analyst) {
+      _ = stalled.add(packet.company)
+    }
+  }
+
+  Staffing { ledger, now, pools, stalled }
 }
 
 fn ties_by_company(ledger: Ledger, now: Moment) -> Map<Name, Set<Name>> {
@@ -211,15 +227,6 @@ fn Staffing.fewest_left(self, analyst: Name, company: Str) -> Int? {
   fewest
 }
 
-// Whether everyone who is eligible for this company is some rival packet's last reviewer.
-fn Staffing.is_stuck(self, company: Str) -> Bool {
-  claim result
-    == (has_reviewer(@ledger, company, @now) and not has_taker(@ledger, company, :as_it_is, @now))
-
-  eligible = @pools[company].eligible
-  not eligible.is_empty() and eligible.all(analyst => @fewest_left(analyst, company) == 0)
-}
-
 // A packet is stalled if its holder has been barred from it since her claim.
 spec fn is_stalled(ledger: Ledger, packet: Packet, now: Moment) -> Bool {
   packet.stage is :held(at)
@@ -228,13 +235,10 @@ spec fn is_stalled(ledger: Ledger, packet: Packet, now: Moment) -> Bool {
 }
 
 spec fn has_stalled(ledger: Ledger, company: Str, now: Moment) -> Bool {
+  opaque
   any _, packet in ledger.packets {
     packet.company == company and is_stalled(ledger, packet, now)
   }
-}
-
-spec fn is_unstaffed(ledger: Ledger, packet: Packet, now: Moment) -> Bool {
-  packet.stage is :waiting or is_stalled(ledger, packet, now)
 }
 
 // The packets that are waiting, or those that would be once all stalled ones were returned. A
@@ -243,6 +247,7 @@ type Queue = as_it_is | once_returned
 
 // She's the only one who could take over a stalled packet of one of the company's rivals.
 spec fn is_last_replacement(ledger: Ledger, name: Str, company: Str, now: Moment) -> Bool {
+  opaque
   ledger.rivals.get(company) is some(rivals) and any rival in rivals {
     has_stalled(ledger, rival, now) and is_only_one_eligible(ledger, name, rival, now)
   }
@@ -262,6 +267,41 @@ spec fn is_left_without_anyone(ledger: Ledger, packet: Packet, now: Moment) -> B
   } else {
     is_stalled(ledger, packet, now) and not has_taker(ledger, packet.company, :once_returned, now)
   }
+}
+
+fn Staffing.is_last_replacement(self, analyst: Name, company: Str) -> Bool {
+  claim result == is_last_replacement(@ledger, analyst, company, @now)
+
+  @ledger.rivals[company].any(rival => @stalled.has(rival) and @is_only_one(analyst, rival))
+}
+
+fn Staffing.is_only_one(self, analyst: Name, company: Str) -> Bool {
+  claim result == is_only_one_eligible(@ledger, analyst, company, @now)
+
+  eligible = @pools[company].eligible
+  eligible.size == 1 and eligible.has(analyst)
+}
+
+// Whether everyone who is eligible for this company is the last reviewer of a rival packet in the
+// queue.
+fn Staffing.is_stuck(self, company: Str, queue: Queue) -> Bool {
+  claim result
+    == (has_reviewer(@ledger, company, @now) and not has_taker(@ledger, company, queue, @now))
+
+  eligible = @pools[company].eligible
+  not eligible.is_empty() and eligible.all(analyst => {
+    @fewest_left(analyst, company) == 0
+      or (queue is :once_returned and @is_last_replacement(analyst, company))
+  })
+}
+
+fn Staffing.stuck_among(self, companies: [Name], queue: Queue) -> Set<Name> {
+  claim every company in companies {
+    result.has(company)
+      == (has_reviewer(@ledger, company, @now) and not has_taker(@ledger, company, queue, @now))
+  }
+
+  Set.of(companies.filter(company => @is_stuck(company, queue)))
 }
 
 // Why a packet can't get a reviewer.
@@ -290,12 +330,8 @@ pub fn Staffing.gaps(self) -> Map<Name, Gap> {
       and (gap is :stuck) == has_reviewer(@ledger, packet.company, @now)
   }
 
-  stuck = Set.of(@pools.keys().filter(company => @is_stuck(company)))
-  prove every company, _ in @ledger.rivals {
-    stuck.has(company)
-      == (has_reviewer(@ledger, company, @now) and not has_taker(@ledger, company, :as_it_is, @now))
-  }
-
+  stuck_now = @stuck_among(@pools.keys(), :as_it_is)
+  stuck_once_returned = @stuck_among(@stalled.keys(), :once_returned)
   var gaps = Map<Name, Gap>()
   for name, packet in @ledger.packets {
     invariant every done, other in @ledger.packets {
@@ -303,6 +339,8 @@ pub fn Staffing.gaps(self) -> Map<Name, Gap> {
     }
 
     if not @needs_someone(packet) { continue }
+    stuck = if packet.stage is :waiting { stuck_now } else { stuck_once_returned }
+    prove packet.stage is :waiting or @stalled.has(packet.company)
     if @reviewer_count(packet.company) == 0 {
       gaps[name] = :nobody
     } else if stuck.has(packet.company) {
@@ -325,64 +363,94 @@ spec fn stays_eligible(ledger: Ledger, tie: Tie, name: Str, company: Str, now: M
     and not (name == tie.analyst and ledger.are_rivals(tie.company, company))
 }
 
-spec fn becomes_last(ledger: Ledger, tie: Tie, name: Str, company: Str, now: Moment) -> Bool {
-  has_waiting(ledger, company)
+spec fn becomes_last(
+  ledger: Ledger,
+  tie: Tie,
+  name: Str,
+  company: Str,
+  queue: Queue,
+  now: Moment,
+) -> Bool {
+  (has_waiting(ledger, company) or (queue is :once_returned and has_stalled(ledger, company, now)))
     and stays_eligible(ledger, tie, name, company, now)
     and every other, _ in ledger.analysts {
       other == name or not stays_eligible(ledger, tie, other, company, now)
     }
 }
 
-// What `may_take` would say once the tie was made.
-spec fn may_still_take(ledger: Ledger, tie: Tie, name: Str, company: Str, now: Moment) -> Bool {
+// What `may_take` would say once the tie was made, with this queue.
+spec fn may_still_take(
+  ledger: Ledger,
+  tie: Tie,
+  name: Str,
+  company: Str,
+  queue: Queue,
+  now: Moment,
+) -> Bool {
   opaque
   stays_eligible(ledger, tie, name, company, now)
     and ledger.rivals.get(company) is some(rivals)
-    and every rival in rivals { not becomes_last(ledger, tie, name, rival, now) }
+    and every rival in rivals { not becomes_last(ledger, tie, name, rival, queue, now) }
 }
 
-spec fn keeps_taker(ledger: Ledger, tie: Tie, company: Str, now: Moment) -> Bool {
-  any name, _ in ledger.analysts { may_still_take(ledger, tie, name, company, now) }
+// Somebody would be granted this company's packets now, and nobody after the tie.
+spec fn loses_last_taker(
+  ledger: Ledger,
+  tie: Tie,
+  company: Str,
+  queue: Queue,
+  now: Moment,
+) -> Bool {
+  has_taker(ledger, company, queue, now) and not any name, _ in ledger.analysts {
+    may_still_take(ledger, tie, name, company, queue, now)
+  }
 }
 
 // The claim would be granted, and would add nothing to the work left without anyone.
 spec fn is_harmless(ledger: Ledger, tie: Tie, now: Moment) -> Bool {
-  may_take(ledger, tie.analyst, tie.company, now) and every _, packet in ledger.packets {
-    if is_unstaffed(ledger, packet, now) and has_taker(ledger, packet.company, :as_it_is, now) {
-      keeps_taker(ledger, tie, packet.company, now)
-    }
-  }
+  may_take(ledger, tie.analyst, tie.company, now)
+    and every company, _ in ledger.rivals { not gains_a_gap(ledger, tie, company, now) }
 }
 
-fn Staffing.becomes_last(self, tie: Tie, name: Name, company: Str) -> Bool {
-  claim result == becomes_last(@ledger, tie, name, company, @now)
+spec fn gains_a_gap(ledger: Ledger, tie: Tie, company: Str, now: Moment) -> Bool {
+  (has_waiting(ledger, company) and loses_last_taker(ledger, tie, company, :as_it_is, now))
+    or (has_stalled(ledger, company, now)
+      and loses_last_taker(ledger, tie, company, :once_returned, now))
+}
+
+fn Staffing.becomes_last(self, tie: Tie, name: Name, company: Name, queue: Queue) -> Bool {
+  claim result == becomes_last(@ledger, tie, name, company, queue, @now)
 
   pool = @pools[company]
-  pool.has_waiting
+  (pool.has_waiting or (queue is :once_returned and @stalled.has(company)))
     and pool.eligible.has(name)
     and not tie.bars(@ledger, name, company)
     and pool.eligible.all(other => other == name or tie.bars(@ledger, other, company))
 }
 
-fn Staffing.may_still_take(self, tie: Tie, name: Name, company: Str) -> Bool {
-  claim result == may_still_take(@ledger, tie, name, company, @now)
+fn Staffing.may_still_take(self, tie: Tie, name: Name, company: Str, queue: Queue) -> Bool {
+  claim result == may_still_take(@ledger, tie, name, company, queue, @now)
 
   @is_eligible(name, company)
     and not tie.bars(@ledger, name, company)
-    and @ledger.rivals[company].all(rival => not @becomes_last(tie, name, rival))
+    and @ledger.rivals[company].all(rival => not @becomes_last(tie, name, rival, queue))
 }
 
-// Whether somebody would be granted this company's packets now, and nobody after the tie.
-fn Staffing.loses_last_taker(self, tie: Tie, company: Str) -> Bool {
-  claim result
-    == (has_taker(@ledger, company, :as_it_is, @now)
-      and not keeps_taker(@ledger, tie, company, @now))
+fn Staffing.loses_last_taker(self, tie: Tie, company: Str, queue: Queue) -> Bool {
+  claim result == loses_last_taker(@ledger, tie, company, queue, @now)
 
   for name, _ in @ledger.analysts {
-    if @may_still_take(tie, name, company) { return false }
+    if @may_still_take(tie, name, company, queue) { return false }
   }
 
-  @reviewer_count(company) > 0 and not @is_stuck(company)
+  @reviewer_count(company) > 0 and not @is_stuck(company, queue)
+}
+
+fn Staffing.gains_a_gap(self, tie: Tie, company: Name) -> Bool {
+  claim result == gains_a_gap(@ledger, tie, company, @now)
+
+  (@pools[company].has_waiting and @loses_last_taker(tie, company, :as_it_is))
+    or (@stalled.has(company) and @loses_last_taker(tie, company, :once_returned))
 }
 
 // A tie can only affect the rivals, who lose a reviewer, and their own rivals, whose reviewers may
@@ -399,49 +467,27 @@ fn Staffing.within_reach(self, company: Str) -> Set<Name> {
 }
 
 // A company keeps its takers if the tie bars nobody from it, or from any of its rivals.
-proof fn keeps_distant_taker(ledger: Ledger, tie: Tie, company: Name, now: Moment) {
+proof fn keeps_distant_taker(ledger: Ledger, tie: Tie, company: Name, queue: Queue, now: Moment) {
   require ledger.rivals.get(company) is some(rivals)
     and not ledger.are_rivals(tie.company, company)
     and every rival in rivals { not ledger.are_rivals(tie.company, rival) }
-  claim if has_taker(ledger, company, :as_it_is, now) { keeps_taker(ledger, tie, company, now) }
+  claim not loses_last_taker(ledger, tie, company, queue, now)
 }
 
-spec fn lists_needy(needy: Set<Name>, ledger: Ledger, now: Moment) -> Bool {
-  every company: Name {
-    needy.has(company) == any _, packet in ledger.packets {
-      packet.company == company and is_unstaffed(ledger, packet, now)
-    }
-  }
-}
-
-// Returns the companies that have a packet which needs someone.
-fn Staffing.needy_companies(self) -> Set<Name> {
-  claim lists_needy(result, @ledger, @now)
-
-  var needy = Set<Name>()
-  for _, packet in @ledger.packets {
-    if @needs_someone(packet) { _ = needy.add(packet.company) }
-  }
-
-  needy
-}
-
-fn Staffing.is_harmless(self, tie: Tie, needy: Set<Name>) -> Bool {
-  proved require lists_needy(needy, @ledger, @now)
+fn Staffing.is_harmless(self, tie: Tie) -> Bool {
   claim result == is_harmless(@ledger, tie, @now)
 
   near = @within_reach(tie.company)
   prove every company, _ in @ledger.rivals {
-    if not near.has(company) and has_taker(@ledger, company, :as_it_is, @now) {
-      keeps_taker(@ledger, tie, company, @now)
-    }
+    if not near.has(company) { not gains_a_gap(@ledger, tie, company, @now) }
   } by {
-    keeps_distant_taker(@ledger, tie, company, @now)
+    keeps_distant_taker(@ledger, tie, company, :as_it_is, @now)
+    keeps_distant_taker(@ledger, tie, company, :once_returned, @now)
   }
 
   @is_eligible(tie.analyst, tie.company)
     and @fewest_left(tie.analyst, tie.company) != 0
-    and not near.any(company => needy.has(company) and @loses_last_taker(tie, company))
+    and not near.any(company => @gains_a_gap(tie, company))
 }
 
 // An exposure that bars its analyst from `rival`. It's a conflict if she's tied to that one too.
@@ -639,8 +685,7 @@ pub fn Staffing.best_packet(self, analyst: Name) -> Name {
 
   // Looking for harm is slow, so it's not part of the cost. Usually the first offer passes.
   offers = @offers(analyst).sorted_by(offer => offer.cost)
-  needy = @needy_companies()
-  best = offers.first_where(offer => @is_harmless(Tie { analyst, company: offer.company }, needy))
+  best = offers.first_where(offer => @is_harmless(Tie { analyst, company: offer.company }))
     else offers.first()
     else fail Refusal.nothing_to_claim(analyst)
   prove every offer in offers {

@@ -215,9 +215,9 @@ test "the choice goes by what status lists, where many holders are barred" (seed
 
 test "rival packets that share one last reviewer are stuck" {
   var ledger = firm(["ann"], ["acme-1", "globex-1"], [("acme", "globex")])
-  expect Staffing(ledger, now).is_stuck(each("acme", "globex"))
+  expect Staffing(ledger, now).is_stuck(each("acme", "globex"), :as_it_is)
   ledger.enroll("bob", none)
-  expect not Staffing(ledger, now).is_stuck("acme")
+  expect not Staffing(ledger, now).is_stuck("acme", :as_it_is)
 }
 
 test "there's nothing to choose for a stranger, or from an empty queue" {
