@@ -1178,6 +1178,7 @@ const ledger_before_refiling = [
   `{"analyst":"bob","company":"acme","opened":"2026-12-02T09:00:00.000Z"}]}`,
 ].join("")
 
+const no_clashes = "Clashes: none\n"
 const no_gaps = "Work left without anyone: none\n"
 
 test "the officer refiles a packet on an older desk" with scenarios {
@@ -1185,7 +1186,7 @@ test "the officer refiles a packet on an older desk" with scenarios {
     write_file("papers/terms", "terms\n")
     expect ok("add-packet deal-1 acme papers") == ""
     expect ok("add-packet deal-2 initech papers") == ""
-    report = "Work left without anyone:\n  deal-1  nobody is eligible\n"
+    report = no_clashes + "Work left without anyone:\n  deal-1  nobody is eligible\n"
     expect ok("refile deal-1 globex") == report
     expect ok("status").contains("  deal-1  globex   waiting\n  deal-2  initech  waiting\n")
 
@@ -1193,10 +1194,48 @@ test "the officer refiles a packet on an older desk" with scenarios {
     expect ok("refile deal-1 globex") == report and read_file(ledger_file) == saved
     expect is_refused("claim deal-1 --for ann --into for-ann", "2036-12-02T18:00:00.000Z")
 
-    expect ok("refile deal-1 initech") == no_gaps
+    expect ok("refile deal-1 initech") == no_clashes + no_gaps
     expect ok("claim --for bob --into for-bob") == "deal-1\n"
     expect read_file("for-bob/terms") == "terms\n"
     expect run_command("refile deal-1 acme") == refusal("deal-1 isn't waiting for a reviewer")
+  })
+}
+
+// Ann, Bob and Cy have each returned "deal". They and Dee have all seen Initech, Globex's rival.
+const ledger_with_hidden_breach = [
+  `{"period":315360000,"rivals":{"acme":[],"globex":["initech"],"initech":["globex"]},`,
+  `"analysts":{"ann":{"is_retired":false},"bob":{"is_retired":false},"cy":{"is_retired":false},`,
+  `"dee":{"is_retired":false}},`,
+  `"packets":{"i0":{"company":"initech","stage":"finished"},"deal":{"company":"acme",`,
+  `"stage":"waiting"},"i2":{"company":"initech","stage":"finished"},"i3":{"company":"initech",`,
+  `"stage":{"held":7}}},`,
+  `"history":[{"analyst":"cy","packet":"i0","company":"initech",`,
+  `"opened":"2010-03-01T09:00:00.000Z","closed":"2010-03-05T18:00:00.000Z"},`,
+  `{"analyst":"bob","company":"initech","opened":"2026-10-01T09:00:00.000Z"},`,
+  `{"analyst":"ann","packet":"deal","company":"acme","opened":"2026-11-02T09:00:00.000Z",`,
+  `"closed":"2026-11-03T18:00:00.000Z"},`,
+  `{"analyst":"bob","packet":"deal","company":"acme","opened":"2026-11-04T09:00:00.000Z",`,
+  `"closed":"2026-11-05T18:00:00.000Z"},`,
+  `{"analyst":"cy","packet":"deal","company":"acme","opened":"2026-11-06T09:00:00.000Z",`,
+  `"closed":"2026-11-07T18:00:00.000Z"},`,
+  `{"analyst":"ann","packet":"deal","company":"acme","opened":"2026-11-09T09:00:00.000Z",`,
+  `"closed":"2026-11-10T18:00:00.000Z"},`,
+  `{"analyst":"ann","packet":"i2","company":"initech","opened":"2026-12-01T09:00:00.000Z",`,
+  `"closed":"2026-12-05T18:00:00.000Z"},`,
+  `{"analyst":"dee","packet":"i3","company":"initech","opened":"2026-12-07T09:00:00.000Z"}]}`,
+].join("")
+
+test "a refiling lists the clashes that it uncovers, and so does a repeat" with scenarios {
+  with_older_desk(ledger_with_hidden_breach, () => {
+    report = """
+      Clashes:
+        ann  i2         initech  claimed 2026-12-01T09:00:00.000Z  bars rivals until 2036-12-02T18:00:00.000Z
+        bob  (outside)  initech  since 2026-10-01T09:00:00.000Z    ongoing
+      Work left without anyone: none
+
+      """
+    for _ in 0..2 { expect ok("refile deal globex") == report }
+    expect ok("refile deal initech") == no_clashes + no_gaps
   })
 }
 
@@ -1230,7 +1269,8 @@ fn claim_and_return_deal(analyst: Str) {
 test "a refiling is carried out even if it leaves another packet without anyone" with scenarios {
   with_misfiled_deal(() => {
     for analyst in ["ann", "bob", "cat"] { claim_and_return_deal(analyst) }
-    expect ok("refile deal acme") == "Work left without anyone:\n  globex-1  nobody is eligible\n"
+    expect ok("refile deal acme")
+      == no_clashes + "Work left without anyone:\n  globex-1  nobody is eligible\n"
   })
 }
 
@@ -1241,7 +1281,7 @@ test "the service bars an analyst from the rivals of the company whose papers sh
     claim_and_return_deal("ann")
     (_, some(dates)) = ok("history").cut_text("initech") else panic("she has a claim")
     wait(24h * 30)
-    expect ok("refile deal acme") == no_gaps
+    expect ok("refile deal acme") == no_clashes + no_gaps
     expect ok("history") == "Claims by ann:\n  deal  initech{dates}  deal  acme   {dates}"
 
     wait(24h * 60 - 1m)
