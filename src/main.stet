@@ -175,7 +175,7 @@ fn refile(folder: Path, packet: Name, company: Name) -> Text {
 
   desk.change(folder, (edit ledger, now) => {
     ledger.refile(packet, company)
-    reports.gaps(ledger, now)
+    reports.refiling(ledger, packet, company, now)
   })
 }
 

@@ -154,6 +154,13 @@ fn Sight.began_before_end_of(self, other: Sight) -> Bool {
   @began < back + period_days
 }
 
+fn Model.is_clash(self, sight: Sight, other: Sight) -> Bool {
+  other.who == sight.who
+    and @rivalries.has((sight.firm, other.firm))
+    and other.began_before_end_of(sight)
+    and sight.began_before_end_of(other)
+}
+
 fn Model.find_ongoing(self, who: Person, firm: Firm) -> Int? {
   @sights.find_where(sight => {
     sight.who == who and sight.firm == firm and sight.packet is none and sight.back is none
@@ -274,13 +281,7 @@ fn disclose(edit ledger: Ledger, edit model: Model, who: Person, firm: Firm, day
   }
 
   if not model.sights.has(sight) { model.sights.push(sight) }
-  clashes = model.listed(other => {
-    other.who == who
-      and model.rivalries.has((firm, other.firm))
-      and other.began_before_end_of(sight)
-      and sight.began_before_end_of(other)
-  })
-
+  clashes = model.listed(other => model.is_clash(sight, other))
   report = reports.disclosure(ledger, entry, model.now())
   expect report.starts_with("Disclosed for {who.id}: {firm.id}, {model.standing(sight)}\n")
   expect rows_of(report) == clashes.map(other => model.history_row(other)) + model.gap_rows()
@@ -294,7 +295,12 @@ fn refile(edit ledger: Ledger, edit model: Model, packet: Int, firm: Firm) {
     _ = model.sights.push_unique(Sight { ..sight, firm })
   }
 
-  expect rows_of(reports.gaps(ledger, model.now())) == model.gap_rows()
+  real = model.sights.filter(sight => sight.packet == packet and sight.firm == firm)
+  clashes = model.listed(
+    other => other.packet != packet and real.any(sight => model.is_clash(sight, other))
+  )
+  expect rows_of(reports.refiling(ledger, name_of(packet), firm.id, model.now()))
+    == clashes.map(other => "{other.who.id} {model.history_row(other)}") + model.gap_rows()
 }
 
 // However a claim was recorded, she has seen the papers of the firm that its packet has now.
@@ -420,4 +426,23 @@ test "the desk agrees with the model over a long run, whether staff are few or m
   // Disclosures soon bar most people, so there are runs without them too.
   has_disclosures = each(false, true)
   compare(staff_size, List.filled_by(80, _ => draw_step(edit rng, staff_size, has_disclosures)))
+}
+
+// Time passes often here, so that a refiled packet's claims fall on each side of a bar's end.
+test "a refiling's clashes agree with the model, however the claims are spread in time" (
+  seed: u64,
+) {
+  var rng = random.new(seed)
+  compare(2, List.filled_by(50, _ => {
+    (who, pick) = (Person.all[rng.below(2)], u8(rng.below(256)))
+    (firm, other) = (Firm.all[rng.below(3)], Firm.all[rng.below(3)])
+    match rng.below(16) {
+      0 => Step.rivals(firm, other)
+      1..=3 => :claim_named(who, u8(rng.below(6)))
+      4..=9 => :close(pick, :returned)
+      10..=11 => :pass_days(pick)
+      12 => :disclose_dated(who, firm, pick)
+      else => :refile_returned(pick, firm)
+    }
+  }))
 }

@@ -74,6 +74,10 @@ pub fn disclosure(ledger: Ledger, entry: Exposure, now: Moment) -> Text {
     + gaps(ledger, now)
 }
 
+pub fn refiling(ledger: Ledger, _packet: Name, _company: Name, now: Moment) -> Text {
+  gaps(ledger, now)
+}
+
 pub fn status(ledger: Ledger, now: Moment) -> Text {
   staffing = Staffing(ledger, now)
   var companies = List<List<Text>>(), analysts = List<List<Text>>(), packets = List<List<Text>>()
