@@ -1,10 +1,7 @@
 # Notes
 
 ## Open questions
-- Should refiling a returned packet free those who held it from the old company? The ticket doesn't
-  mention them. Rule 1 needs them tied to the new company, whose papers they really saw. For now they
-  stay tied to the old one too, since otherwise a mistaken `refile` would lift a bar, against rule 2.
-  The cost is a needless bar, and if the two companies are rivals, they're barred from both.
+None.
 
 ## What must always hold
 1. Nobody is given a company's papers while she holds a rival's, or within the barred period after,
@@ -23,7 +20,10 @@
 12. Refiling changes no packet's name, papers or place in the queue, and no other packet's company.
 13. Once `refile` has reported, the packet is handed out as its new company's, even after a crash.
 14. A packet is never queued with papers missing.
-15. No report misses a barred holder's packet that nobody could take over.
+15. No report misses a barred holder's packet that nobody could take over, or a clash that a refiling
+    uncovers.
+16. Whoever has held a refiled packet is tied to its new company, and stays tied to the old one too. If
+    the two are rivals, she's barred from both.
 
 ## Other rules
 - A bar begins at the claim, and ends one period after she returns or finishes the packet.
@@ -109,4 +109,6 @@
   claim already counts for adds nothing.
 - It's carried out even if that puts an earlier holder in conflict over a packet that she holds now.
   As with a new rivalry, she keeps it but can't fetch or finish it, and `status` shows the conflict.
+- A claim on another packet that was refiled can be among the clashes once for each rival company that
+  it counts for, as in `disclose`'s.
 - A packet that isn't waiting gets `withdraw`'s refusal, even if the company is its own or is unknown.

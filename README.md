@@ -99,8 +99,10 @@ place in the queue.
 
     reviewdesk refile acme-2 globex              # packet, and its real company
 
-That's carried out even if it leaves a packet without anyone, and prints "Work left without anyone", as
-`retire` does.
+That's carried out even if it leaves a packet without anyone. It prints "Clashes", and then "Work left
+without anyone". The clashes are the other claims and disclosures that clash with an earlier claim on
+this packet, taken as the new company's, each with its analyst's name. To see them again, refile the
+packet under the company that it has now.
 
 Anyone who has held and returned the packet saw the new company's papers. So her claim is copied under
 that company, with the same dates, and `history` shows both. She stays tied to the old company too,
@@ -159,6 +161,7 @@ is only tested.
 - A refiling lifts no bar, and changes no other packet and no packet's name or place in the queue.
   Whoever has held the packet is barred from the new company's rivals until a period after she returned
   it. That no claim is copied twice is only tested.
+- A refiling's clashes are exactly as described above.
 - "Work left without anyone" is exactly the waiting packets that no analyst would be granted, and the
   barred holders' packets that none would be granted if all of those were waiting too. That the same
   ones are listed once they're really returned is only tested. The report doesn't count heads, so "none"
@@ -175,7 +178,7 @@ is only tested.
   one that has lost its ledger, and that nobody retires while she holds a packet.
 - That `add-packet` notices a change to its folder, at each point of the copy.
 - That each command does what its name says, by examples. The ledger, the choice and the rows of the
-  rivalry, disclosure and history reports are also compared with an independent model, on six
+  rivalry, disclosure, refiling and history reports are also compared with an independent model, on six
   companies and up to five analysts.
 - A desk with 100,000 claims, 2,000 companies and 500 analysts, and then with 100,000 disclosures too.
   Each command took about half a second or less, even refiling a packet with 100,000 more claims on it.

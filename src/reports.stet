@@ -52,13 +52,16 @@ fn beginning(entry: Exposure) -> Text {
 }
 
 // The claims come first and then the disclosures, each in the order given.
+fn claims_first(entries: [Exposure]) -> List<Exposure> {
+  entries.sorted_by(entry => entry.is_disclosure())
+}
+
+fn history_row(ledger: Ledger, entry: Exposure, now: Moment) -> List<Text> {
+  [packet_name(entry), entry.company, beginning(entry), standing(ledger, entry, now)]
+}
+
 fn history_rows(ledger: Ledger, entries: [Exposure], now: Moment) -> List<List<Text>> {
-  entries.sorted_by(entry => entry.is_disclosure()).map(entry => [
-    packet_name(entry),
-    entry.company,
-    beginning(entry),
-    standing(ledger, entry, now),
-  ])
+  claims_first(entries).map(entry => history_row(ledger, entry, now))
 }
 
 // Every claim that the analyst has ever made, and all of her disclosures.
@@ -74,8 +77,10 @@ pub fn disclosure(ledger: Ledger, entry: Exposure, now: Moment) -> Text {
     + gaps(ledger, now)
 }
 
-pub fn refiling(ledger: Ledger, _packet: Name, _company: Name, now: Moment) -> Text {
-  gaps(ledger, now)
+pub fn refiling(ledger: Ledger, packet: Name, company: Name, now: Moment) -> Text {
+  rows = claims_first(ledger.refiling_clashes(packet, company))
+    .map(entry => [entry.analyst] + history_row(ledger, entry, now))
+  section("Clashes", rows) + gaps(ledger, now)
 }
 
 pub fn status(ledger: Ledger, now: Moment) -> Text {

@@ -115,3 +115,6 @@ with open("desk/private/ledger.json", "w") as file:
 
 run(f"refile {returned} newcomer")
 assert run("history --for a0").count("newcomer") == CLAIMS // ANALYSTS
+
+# Its holders' disclosures on a rival of its real company all came too early to clash.
+assert run(f"refile {returned} c5").startswith("Clashes: none\n")
