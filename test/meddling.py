@@ -82,3 +82,44 @@ for change in [
     assert "Packets: none" in run("status") and os.listdir("desk/private/papers") == []
     os.remove("in/a-scan")
     run("add-packet acme-1 acme in")
+
+
+def files_in(folder):
+    paths = glob.glob(f"{folder}/**", recursive=True) + glob.glob(f"{folder}/**/.*", recursive=True)
+    return {path: (os.stat(path).st_ino, os.stat(path).st_mtime_ns) for path in paths}
+
+
+# Moves the desk to `old` and makes a new one, whose files it notes in `untouched`.
+def replace_desk():
+    global untouched
+    shutil.rmtree("old", ignore_errors=True)
+    os.rename("desk", "old")
+    new_desk()
+    shell("mkdir -p small; echo x > small/terms")
+    run("add-packet new-1 acme small")
+    untouched = files_in("desk")
+
+
+# A packet isn't queued in a desk that took the place of the one that has its papers.
+assert "moved or replaced" in failed_copy(replace_desk)
+assert files_in("desk") == untouched and "Packets: none" in run("--desk old status")
+
+# Nor does the service answer from such a desk. It carries on once its own is back.
+service = start("serve")
+try:
+    assert "serving analysts" in service.stderr.readline()
+    shutil.copy("desk/private/ledger.json", "backup")
+    run("claim --into first")
+    replace_desk()
+    for command in ["history", "claim --into second"]:
+        assert "its log says why" in run(f"--desk old {command}", code=3)
+        assert "moved or replaced" in service.stderr.readline()
+    assert files_in("desk") == untouched
+
+    shell("mv desk new; mv old desk")
+    assert "new-1" in run("history")
+    os.rename("backup", "desk/private/ledger.json")
+    assert run("history") == "Claims by ann: none\n"
+finally:
+    service.kill()
+    service.wait()
