@@ -913,6 +913,95 @@ test "the service fails while a folder above the desk is open, and then carries 
   })
 }
 
+// The desk in "other" has the same names as the one in "desk", but other papers and a longer
+// period.
+fn with_two_desks(scene: fn()) {
+  with_packets(() => {
+    for command in [
+      "init --period 400d",
+      "add-company acme",
+      "enroll ann --uid 0",
+      "enroll bob",
+      "add-packet acme-1 acme in/globex",
+    ] {
+      _ = ok("--desk other {command}")
+    }
+
+    scene()
+  })
+}
+
+// Puts the other desk, or just its private folder, in the place of the first, which goes to "old".
+fn swap_desks(is_whole: Bool) {
+  if is_whole {
+    move("desk", "old")
+    move("other", "desk")
+  } else {
+    make_folder("old", 0o711)
+    move("desk/private", "old/private")
+    move("other/private", "desk/private")
+  }
+}
+
+// Each has words that its own desk's status has once it's done.
+const swapped_commands: List<(Text, Text)> = [
+  ("status", "90 days"),
+  ("enroll eve", "eve"),
+  ("add-packet acme-2 acme in/acme", "acme-2"),
+  ("claim acme-1 --for bob --into out", "held by bob"),
+  ("claim acme-1 --into out", "held by ann"),
+]
+
+test "whenever a desk is replaced, a running command keeps to its own, or fails" with scenarios {
+  set_time_limit(120s)
+  with_two_desks(() => {
+    service = start_service()
+    others = files_in("other/private")
+    (command, sign) = each(swapped_commands)
+    is_whole = each(true, false)
+
+    // A command's first two operations open its desk, and until then it hasn't begun with either.
+    n = each(3..=max_operations)
+    outcome = run_with_pause(command, n, () => swap_desks(is_whole))
+    if not exists("old") { swap_desks(is_whole) }
+
+    expect files_in("desk/private") == others
+    expect not outcome.stdout.contains("400 days") and read_file("out/terms") != "globex's terms"
+    if outcome.exit_code == 0 {
+      expect ok("--desk old status").contains(sign)
+      expect exists("old/private/papers/acme-2") or sign != "acme-2"
+    } else {
+      expect outcome.exit_code == 3
+      expect (outcome.stderr + service.stderr()).contains("moved or replaced")
+        or outcome.stderr.contains("can't reach the desk's service")
+    }
+  })
+}
+
+test "whenever an empty folder is replaced by a desk, init leaves that desk alone" with scenarios {
+  with_machine(() => {
+    make_folder("desk", 0o711)
+    _ = ok("--desk other init --period 400d")
+    others = files_in("other")
+    outcome = run_with_pause("init --period 90d", each(1..=max_operations), () => swap_desks(true))
+    if not exists("old") { swap_desks(true) }
+    expect files_in("desk") == others
+    expect outcome.exit_code == 3 or ok("--desk old status") == empty_status("90 days")
+  })
+}
+
+test "a packet isn't queued if its stored copy has gone by the time of its turn" with scenarios {
+  with_packets(() => {
+    lock = main_host().run_function(() => io.lock("desk/private/"))
+    waiting = start_command("add-packet acme-2 acme in/acme")
+    expect becomes_true(5s, () => exists("desk/private/papers/acme-2"))
+    move("desk/private/papers", "lost")
+    if each(false, true) { write_file("desk/private/papers/acme-2", "another's papers") }
+    _ = take lock
+    expect waiting.wait_for_exit(1m) == 3 and not ok("status").contains("acme-2")
+  })
+}
+
 fn today() -> time.Date { time.date(Clock.now()) }
 
 test "a disclosure keeps a rival's papers from her, until a period after its day" with scenarios {
