@@ -19,11 +19,13 @@ None.
 11. A disclosure's report misses no clash, and no work that's left without anyone.
 12. Refiling changes no packet's name, papers or place in the queue, and no other packet's company.
 13. Once `refile` has reported, the packet is handed out as its new company's, even after a crash.
-14. A packet is never queued with papers missing.
+14. A packet is never queued with papers missing, or in a desk that doesn't store them.
 15. No report misses a barred holder's packet that nobody could take over, or a clash that a refiling
     uncovers.
 16. Whoever has held a refiled packet is tied to its new company, and stays tied to the old one too. If
     the two are rivals, she's barred from both.
+17. A running command, the service included, keeps to the desk that it began with, or fails. It leaves
+    a desk that took that one's place unchanged.
 
 ## Other rules
 - A bar begins at the claim, and ends one period after she returns or finishes the packet.
@@ -68,8 +70,12 @@ None.
   path, the current folder and those above it. A failure names the first place at fault, by its full
   path. A way that can't be examined, such as one through a link in /proc, fails too.
 - The desk's own folder can't be writable by others even if it's sticky, its private one is closed to
-  them, and a link among its files can't lead out of it.
+  them, and a link among its files can't lead out of it. A packet's stored copy can't be a link.
 - While the way is unsafe the service keeps running, fails each request and logs the place at fault.
+- A desk counts as replaced if its folder or its private one is. So restoring the whole private folder,
+  unlike the ledger alone, needs a restart of the service.
+- While its desk is moved or replaced the service keeps running, fails each request and logs why. If
+  that happens in the instant that it makes its socket, it exits, and may leave a dead one in the other.
 - Nothing checks an analyst's own way to the socket, or the way to `--into` or to a packet's folder.
 - A desk that has papers but no ledger is damaged, and even `init` fails on it. The officer has to
   restore the ledger, or move the desk away to start with no history.

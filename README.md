@@ -57,6 +57,9 @@ REVIEW_DESK, and the kernel tells the service whose account is calling.
 
     kill $!
 
+If you move a desk or put another in its place, restart `serve`. A running command never goes over to
+the new desk: it finishes in its own, or fails. Restoring just private/ledger.json needs no restart.
+
 If a claim is interrupted, look in `history` before you claim again, since it may have been granted.
 
 A claim that names no packet gets one that isn't refused, in this order of preference:
@@ -176,7 +179,8 @@ is only tested.
   failing disk.
 - That `init` refuses a period in `m`, keeps any other as it's given and never replaces a desk, even
   one that has lost its ledger, and that nobody retires while she holds a packet.
-- That `add-packet` notices a change to its folder, at each point of the copy.
+- That `add-packet` notices a change to its folder, at each point of the copy, and that a running command
+  keeps out of a desk that replaces its own, at each of its file operations.
 - That each command does what its name says, by examples. The ledger, the choice and the rows of the
   rivalry, disclosure, refiling and history reports are also compared with an independent model, on six
   companies and up to five analysts.

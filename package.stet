@@ -12,5 +12,7 @@ limits src/main.stet
   may connect to $--desk/socket, $REVIEW_DESK/socket
   only src/service may use Sockets.set_permissions
   // Only the desk opens its own files, and only it and a delivery write any.
-  only src/desk may use io.open, io.read
+  only src/desk may use io.Folder.open_to_edit, io.Folder.open_to_read, io.Folder.open
   only src/desk, src/bundle may use files except files.read
+  // A path may come to lead to another desk, so no file is opened, saved or locked by one.
+  nobody may use io.open, io.read, io.save, io.save_new, io.save_with, io.lock

@@ -7,35 +7,38 @@ import net
 import streams { Buffer }
 import ./bundle
 import ./counter { Request }
+import ./desk { Desk }
 import ./names { Name }
 import ./service { Reply }
 
 pub type Trouble = not_served(why: Text) | refused(Text) | desk_failed
 
 // Makes a request that's answered with text.
-pub fn ask(desk: Path, analyst: Name?, request: Request) -> Text {
+pub fn ask(folder: Path, analyst: Name?, request: Request) -> Text {
   if analyst is some(name) {
-    :text(text) = counter.answer(desk, name, request) else panic("this request has no papers")
+    :text(text) =
+      counter.answer(desk.open(folder), name, request) else panic("this request has no papers")
     return text
   }
 
   var input = Buffer.new()
-  :text(text) = exchange(connect(desk), request, edit input) else fail bundle.Problem.garbled
+  :text(text) = exchange(connect(folder), request, edit input) else fail bundle.Problem.garbled
   text
 }
 
 // Makes a request that's answered with papers, and returns a line with their packet's name. The
 // folder is begun first, so that one which can't be made costs her no exposure.
-pub fn collect(desk: Path, analyst: Name?, request: Request, into: Path) -> Text {
+pub fn collect(folder: Path, analyst: Name?, request: Request, into: Path) -> Text {
+  direct: (Name, Desk)? = if analyst is some(name) { (name, desk.open(folder)) } else { none }
   var granted: Name? = none, input = Buffer.new()
   bundle.create_folder(into, (edit tree) => {
-    if analyst is some(name) {
-      :papers(papers) = counter.answer(desk, name, request) else panic("this request has papers")
+    if direct is some((name, opened)) {
+      :papers(papers) = counter.answer(opened, name, request) else panic("this request has papers")
       granted = papers.packet
       var at: Size = 0
       bundle.unpack(edit tree, edit input, () => papers.file.next_at(edit at))
     } else {
-      connection = connect(desk)
+      connection = connect(folder)
       :papers(packet) = exchange(connection, request, edit input) else fail bundle.Problem.garbled
       granted = packet
       bundle.unpack(edit tree, edit input, () => connection.next())
@@ -51,8 +54,8 @@ pub fn collect(desk: Path, analyst: Name?, request: Request, into: Path) -> Text
   "{granted else panic("the papers were delivered")}\n"
 }
 
-fn connect(desk: Path) -> net.Conn {
-  net.connect_at("{desk}/socket") catch e { fail Trouble.not_served(e.operator_message()) }
+fn connect(folder: Path) -> net.Conn {
+  net.connect_at("{folder}/socket") catch e { fail Trouble.not_served(e.operator_message()) }
 }
 
 // Whatever arrives after the reply stays in `input`.

@@ -6,7 +6,7 @@
 import file_details
 import io
 import json
-import unix { Process }
+import unix { Metadata, Process }
 import ./bundle
 import ./ledger { Ledger, Period, may_read }
 import ./names { Name }
@@ -19,6 +19,7 @@ pub type Fault =
   | not_owner(Text)
   | too_open(Text)
   | swappable(Hazard)
+  | replaced(Text)
   | overlaps(Text)
   | damaged(Text, why: Text)
 
@@ -29,53 +30,90 @@ pub fn Fault.message(self) -> Text {
     :not_owner(path) => "only the owner of {path} can do that"
     :too_open(path) => "other users have too much access to {path}"
     :swappable(hazard) => hazard.message()
+    :replaced(path) => "{path} has been moved or replaced since this command began"
     :overlaps(path) => "{path} overlaps the desk, so it could hold other packets"
     :damaged(path, why) => "{path} is damaged: {why}"
   }
 }
 
+// The desk that a command began with. Its files are reached through these open folders, since the
+// path may come to lead to another desk at any moment.
+pub type Desk { path: Path, top: io.Folder, private: io.Folder }
+
 fn private_path(desk: Path) -> Path { "{desk}/private" }
-fn ledger_path(desk: Path) -> Path { "{desk}/private/ledger.json" }
-fn papers_folder(desk: Path) -> Path { "{desk}/private/papers" }
-fn papers_path(desk: Path, packet: Name) -> Path { "{desk}/private/papers/{packet}" }
-fn lock_path(desk: Path) -> Path { "{desk}/private/" }
 
-pub fn create(desk: Path, period: Period) {
-  claim before file_details.make_folder { way.check(desk) returned _ }
-  claim before io.save_new { has_taken_turn(desk) and was_checked_since_waiting(desk) }
+const ledger_name = "ledger.json"
+const papers_name = "papers"
 
-  _ = check_way(desk)
-  if not io.exists(desk) {
-    // Another `init` may get there first. The chmod gives back what a strict umask takes away.
-    file_details.make_folder(desk, 0o711) catch io.Error { reason: :exists, .. } {}
-    file_details.chmod(desk, 0o711)
+// This reads nothing yet, and each use checks the desk for itself.
+pub fn open(path: Path) -> Desk {
+  {
+    private = io.Folder.open_to_edit(private_path(path))
+    Desk { path, top: io.Folder.open_to_edit(path), private }
+  } catch e {
+    // These usually have a better reason.
+    _ = check_folder(path, path, forbidden: 0o022)
+    _ = check_folder(path, private_path(path), forbidden: 0o077)
+    fail e
+  }
+}
+
+pub fn create(path: Path, period: Period) {
+  claim before file_details.make_folder { way.check(path) returned _ }
+  claim before io.Folder.save_new {
+    any open(opened) returned desk {
+      opened == path and has_taken_turn(desk) and was_checked_since_waiting(desk)
+    }
   }
 
-  check_folder(desk, desk, forbidden: 0o022)
-  io.make_private_folders(private_path(desk))
+  _ = check_way(path)
+  if not io.exists(path) {
+    // Another `init` may get there first. The chmod gives back what a strict umask takes away.
+    file_details.make_folder(path, 0o711) catch io.Error { reason: :exists, .. } {}
+    file_details.chmod(path, 0o711)
+  }
+
+  _ = check_folder(path, path, forbidden: 0o022)
+  io.make_private_folders(private_path(path))
+  desk = open(path)
   check_private(desk)
-  _lock = wait_for_turn(desk, lock_path(desk))
-  if io.exists(ledger_path(desk)) { fail Fault.desk_exists(desk.display()) }
+  _lock = wait_for_turn(desk, desk.private)
+  if desk.private.exists(ledger_name) { fail Fault.desk_exists(path.display()) }
   check_never_used(desk)
-  io.save_new(ledger_path(desk), json.encode(Ledger.new(period)))
+  desk.private.save_new(ledger_name, json.encode(Ledger.new(period)))
 }
 
 // Whoever could write the desk's folder could swap the private one for an older copy. Even root is
 // refused on another's desk, since its owner couldn't read the files that root would leave.
-fn check_private(desk: Path) {
+//
+// A desk that has moved is refused too, since it's no longer its way that was checked.
+pub fn check_private(desk: Desk) {
   claim if succeeds {
-    was_found_ours(desk, 0o022) and was_found_ours(private_path(desk), 0o077)
+    was_found_ours(desk.top, desk.path, 0o022)
+      and was_found_ours(desk.private, private_path(desk.path), 0o077)
   }
 
-  check_folder(desk, desk, forbidden: 0o022)
-  check_folder(desk, private_path(desk), forbidden: 0o077)
+  check_same(desk.top, check_folder(desk.path, desk.path, forbidden: 0o022))
+  check_same(desk.private, check_folder(desk.path, private_path(desk.path), forbidden: 0o077))
+  if not io.is_within(private_path(desk.path), desk.path) { fail desk.private.error("", :denied) }
 }
 
-// The folder belonged to this process's account, had none of the forbidden modes, and lay at the
-// end of a way that was safe for that account.
-spec fn was_found_ours(folder: Path, forbidden: u16) -> Bool {
+fn check_same(opened: io.Folder, found: Metadata) {
+  held = opened.stat()
+  if held?.device != found.device or held?.inode != found.inode { fail Fault.replaced(opened.name) }
+}
+
+// The folder was the one that's open, belonged to this process's account, had none of the forbidden
+// modes, and lay at the end of a way that was safe for that account.
+spec fn was_found_ours(opened: io.Folder, folder: Path, forbidden: u16) -> Bool {
   any file_details.metadata(path) returned some(found) {
     path == folder
+      and (any io.Folder.stat(handle, name) returned some(held) {
+        identical(handle, opened)
+          and name == ""
+          and held.device == found.device
+          and held.inode == found.inode
+      })
       and Process.user returned found.user
       and (found.mode & forbidden) == 0
       and any way.check(end, officer) returned true {
@@ -84,12 +122,13 @@ spec fn was_found_ours(folder: Path, forbidden: u16) -> Bool {
   }
 }
 
-fn check_folder(desk: Path, folder: Path, forbidden: Int) {
+fn check_folder(desk: Path, folder: Path, forbidden: Int) -> Metadata {
   is_there = check_way(folder) catch io.Error { reason: :missing | :not_folder, .. } { false }
   if not is_there { fail Fault.no_desk(desk.display()) }
   found = file_details.metadata(folder, follow: true) else fail Fault.no_desk(desk.display())
   if found.user != Process.user() { fail Fault.not_owner(folder.display()) }
   if (found.mode & forbidden) != 0 { fail Fault.too_open(folder.display()) }
+  found
 }
 
 fn check_way(folder: Path) -> Bool {
@@ -110,78 +149,130 @@ fn belongs_to(folder: Path, user: Int) -> Bool {
   found?.user == user
 }
 
-// A link among the desk's files mustn't lead out of it, to a place whose way wasn't checked.
-fn check_inside(desk: Path, path: Path) {
-  if not io.is_within(path, desk) { fail io.error(path, :denied) }
+// A file or a folder, by its name below one of the desk's open folders.
+type Place { folder: read io.Folder, name: Text }
+
+// An open folder follows no link, so this finds where one in the private folder leads. That mustn't
+// be out of the desk, to a place whose way wasn't checked.
+fn locate(desk: Desk, name: Str, path: Path) -> Place {
+  from desk
+  claim if succeeds {
+    (identical(result.folder, desk.private) and result.name == name)
+      or (identical(result.folder, desk.top)
+        and any io.Folder.stat(folder, link) returned some(found) {
+          identical(folder, desk.private) and link == name and found.kind is :link
+        })
+  }
+
+  if desk.private.stat(name)?.kind != :link { return Place { folder: desk.private, name } }
+  top = io.real_path(desk.path)
+  target = io.real_path(path)
+  check_private(desk)  // Those went by the path.
+  below = target.strip_prefix("{top.trim_suffix("/")}/") else fail desk.private.error(name, :denied)
+  Place { folder: desk.top, name: below }
+}
+
+// The paths are spelled out so that `stet check` can trace them.
+fn locate_ledger(desk: Desk) -> Place {
+  locate(desk, ledger_name, "{desk.path}/private/ledger.json")
+}
+
+fn locate_papers(desk: Desk) -> Place { locate(desk, papers_name, "{desk.path}/private/papers") }
+
+spec fn is_place_of(desk: Desk, wanted: Str, folder: io.Folder, name: Str) -> Bool {
+  any locate(of, located) returned place {
+    identical(of, desk)
+      and located == wanted
+      and identical(place.folder, folder)
+      and place.name == name
+  }
+}
+
+fn open_papers(desk: Desk) -> io.Folder {
+  claim if succeeds {
+    any io.Folder.subfolder(folder, name) returned papers {
+      is_place_of(desk, papers_name, folder, name) and identical(papers, result)
+    }
+  }
+
+  place = locate_papers(desk)
+  place.folder.subfolder(place.name)
 }
 
 // A ledger that's missing or damaged is never taken for an empty one, which would lift every bar.
-fn load(desk: Path) -> Ledger {
+fn load(desk: Desk) -> Ledger {
   claim if succeeds {
-    any io.read(path) returned saved {
-      path == ledger_path(desk) and identical(json.decode_saved<Ledger>(saved), result)
+    any io.Folder.read(folder, name) returned saved {
+      is_place_of(desk, ledger_name, folder, name)
+        and identical(json.decode_saved<Ledger>(saved), result)
     }
   }
 
-  path = ledger_path(desk)
-  check_inside(desk, path)
-  saved = io.read(path) catch io.Error { reason: :missing, .. } {
+  saved = {
+    place = locate_ledger(desk)
+    place.folder.read(place.name)
+  } catch io.Error { reason: :missing, .. } {
     check_never_used(desk)
-    fail Fault.no_desk(desk.display())
+    fail Fault.no_desk(desk.path.display())
   }
 
-  json.decode_saved<Ledger>(saved) catch e { fail Fault.damaged(path.display(), "{e}") }
+  json.decode_saved<Ledger>(saved) catch e { fail damaged(desk, "{e}") }
 }
+
+fn damaged(desk: Desk, why: Str) -> Fault { :damaged(desk.private.name_of(ledger_name), why) }
 
 // For a desk that has no ledger. Papers are only stored once there is one, so they show that it was
 // lost, along with any claims on them.
-fn check_never_used(desk: Path) {
-  stored = io.list_names(papers_folder(desk)) catch io.Error { reason: :missing, .. } { return }
+fn check_never_used(desk: Desk) {
+  stored = open_papers(desk).list_names() catch io.Error { reason: :missing, .. } { return }
   if not stored.is_empty() {
-    fail Fault.damaged(ledger_path(desk).display(), "it's missing, though the desk has papers")
+    fail damaged(desk, "it's missing, though the desk has papers")
   }
 }
 
-fn save(desk: Path, ledger: Ledger) {
+fn save(desk: Desk, ledger: Ledger) {
   claim if succeeds {
-    any io.save(path, bytes, durable) returned _ {
-      path == ledger_path(desk) and bytes == json.encode(ledger) and durable
+    any io.Folder.save(folder, name, bytes, _, durable) returned _ {
+      is_place_of(desk, ledger_name, folder, name) and bytes == json.encode(ledger) and durable
     }
   }
 
-  io.save(ledger_path(desk), json.encode(ledger))
+  place = locate_ledger(desk)
+  place.folder.save(place.name, json.encode(ledger))
 }
 
 // Returns the ledger for a report. It takes no lock, so decide nothing by it.
-pub fn look(desk: Path) -> Ledger {
+pub fn look(desk: Desk) -> Ledger {
   check_private(desk)
   load(desk)
 }
 
-spec fn has_taken_turn(desk: Path) -> Bool {
-  any io.lock(path, _, is_shared) returned _ { path == lock_path(desk) and not is_shared }
+spec fn has_taken_turn(desk: Desk) -> Bool {
+  any io.Folder.lock(folder, _, is_shared) returned _ {
+    identical(folder, desk.private) and not is_shared
+  }
 }
 
 // A wait for a lock can be long, so a check that was made before it isn't enough.
-spec fn was_checked_since_waiting(desk: Path) -> Bool {
-  after io.lock returned _ { check_private(desk) returned _ }
+spec fn was_checked_since_waiting(desk: Desk) -> Bool {
+  after io.Folder.lock returned _ { check_private(desk) returned _ }
 }
 
-fn wait_for_turn(desk: Path, path: Path) -> io.Lock {
-  lock = io.lock(path)
+fn wait_for_turn(desk: Desk, folder: io.Folder) -> io.Lock {
+  lock = folder.lock()
   check_private(desk)
   lock
 }
 
 // Makes one change, while all others wait, and returns once it's durable. `action` gets the time at
 // which its turn began.
-pub fn change<T: Owned, E>(desk: Path, action: fn(edit Ledger, Moment) -> T fails E) -> T {
+pub fn change<T: Owned, E>(desk: Desk, action: fn(edit Ledger, Moment) -> T fails E) -> T {
   claim before load(_) { has_taken_turn(desk) and was_checked_since_waiting(desk) }
   claim before Clock.now { has_taken_turn(desk) }
   claim if succeeds { save returned _ }
 
   check_private(desk)
-  _lock = wait_for_turn(desk, lock_path(desk))
+  _lock = wait_for_turn(desk, desk.private)
   var ledger = load(desk)
   answer = action(edit ledger, Clock.now())
   save(desk, ledger)
@@ -190,30 +281,43 @@ pub fn change<T: Owned, E>(desk: Path, action: fn(edit Ledger, Moment) -> T fail
 
 // Stores a copy of the folder, and then puts the packet in the queue. Packing can be slow, so it
 // has a lock of its own, which also keeps the name free meanwhile.
-pub fn add_packet(desk: Path, name: Name, company: Name, folder: Path) {
+pub fn add_packet(desk: Desk, name: Name, company: Name, folder: Path) {
   // A packet's papers are never replaced, and it isn't queued until they're stored.
-  claim before io.save_with(path) {
-    path == papers_path(desk, name) and last load returned ledger and not ledger.packets.has(name)
+  claim before io.Folder.save_with(papers, stored_as) {
+    is_papers_folder(desk, papers)
+      and stored_as == name
+      and last load returned ledger
+      and not ledger.packets.has(name)
   }
 
   claim before load(_) { was_checked_since_waiting(desk) }
   claim before save(_, saved) {
-    io.save_with returned _
+    io.Folder.save_with returned _
       and saved.packets.get(name) is some(packet)
       and packet.company == company
   }
 
   check_private(desk)
-  if overlaps(desk, folder) { fail Fault.overlaps(folder.display()) }
-  io.make_private_folders(papers_folder(desk))
-  _lock = wait_for_turn(desk, "{desk}/private/papers/")
+  if overlaps(desk.path, folder) { fail Fault.overlaps(folder.display()) }
+  place = locate_papers(desk)
+  place.folder.make_folders(place.name, mode: 0o700)
+  papers = open_papers(desk)
+  _lock = wait_for_turn(desk, papers)
 
   // Trying it first keeps an existing packet's papers from being overwritten.
   var trial = load(desk)
   trial.add_packet(name, company)
 
-  io.save_with(papers_path(desk, name), add => bundle.pack(folder, add))
-  change(desk, (edit ledger, _) => ledger.add_packet(name, company))
+  papers.save_with(name, fill: add => bundle.pack(folder, add))
+  stored = papers.stat(name)
+  change(desk, (edit ledger, _) => {
+    if stored is none or open_papers(desk).stat(name) != stored { fail Fault.replaced(papers.name) }
+    ledger.add_packet(name, company)
+  })
+}
+
+spec fn is_papers_folder(desk: Desk, folder: io.Folder) -> Bool {
+  any open_papers(of) returned papers { identical(of, desk) and identical(papers, folder) }
 }
 
 fn overlaps(desk: Path, folder: Path) -> Bool {
@@ -229,7 +333,7 @@ pub type Papers { pub readonly packet: Name, pub readonly file: io.File }
 // It saves even if nothing changed. A run that was killed in its save can leave a claim that's
 // visible but not yet durable, and papers mustn't leave on the strength of that.
 pub fn hand_out<E>(
-  desk: Path,
+  desk: Desk,
   analyst: Name,
   choose: fn(edit Ledger, Moment) -> Name fails E,
 ) -> Papers {
@@ -241,15 +345,14 @@ pub fn hand_out<E>(
 
   // The file is the one that's stored under that packet's name.
   claim if succeeds {
-    any io.open(path) returned file {
-      path == papers_path(desk, result.packet) and identical(file, result.file)
+    any io.Folder.open(papers, name) returned file {
+      is_papers_folder(desk, papers) and name == result.packet and identical(file, result.file)
     }
   }
 
   change(desk, (edit ledger, now) => {
     packet = choose(edit ledger, now)
     ledger.check_may_read(analyst, packet, now)
-    check_inside(desk, papers_folder(desk))
-    Papers { packet, file: io.open(papers_path(desk, packet)) }
+    Papers { packet, file: open_papers(desk).open(packet) }
   })
 }

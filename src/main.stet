@@ -33,16 +33,17 @@ claim before desk.load(folder) inside desk.look, desk.change, desk.add_packet {
 // No command writes to the desk in another way, which would get round those rules.
 claim never uses files except [
   files.read,
-  io.lock,
-  io.make_private_folders,
-  io.save_with,
+  io.Folder.lock,
+  io.Folder.make_folders,
+  io.Folder.save_with,
+  desk.open,
   desk.create,
   desk.save,
   bundle.create_folder,
   bundle.unpack,
 ]
 
-claim never uses io.save_with except [desk.add_packet, desk.create, desk.save]
+claim never uses io.Folder.save_with except [desk.add_packet, desk.create, desk.save]
 
 // Hands out confidential review packets, and keeps each analyst away from rival companies.
 data Options {
@@ -107,37 +108,37 @@ fn run(folder: Path, command: Command) -> Text {
       desk.create(folder, setup.period.length)
       ""
     }
-    :add_company(company) => desk.change(folder, (edit ledger, _) => {
+    :add_company(company) => desk.change(desk.open(folder), (edit ledger, _) => {
       ledger.add_company(company)
       ""
     })
-    :rivals(company, other) => desk.change(folder, (edit ledger, now) => {
+    :rivals(company, other) => desk.change(desk.open(folder), (edit ledger, now) => {
       ledger.declare_rivals(company, other)
       reports.rivalry(ledger, company, other, now)
     })
-    :enroll(analyst, account) => desk.change(folder, (edit ledger, _) => {
+    :enroll(analyst, account) => desk.change(desk.open(folder), (edit ledger, _) => {
       ledger.enroll(analyst, account.uid)
       ""
     })
-    :retire(analyst) => desk.change(folder, (edit ledger, now) => {
+    :retire(analyst) => desk.change(desk.open(folder), (edit ledger, now) => {
       ledger.retire(analyst)
       reports.gaps(ledger, now)
     })
     :disclose(analyst, company, access) => disclose(folder, analyst, company, access.last_seen)
-    :end_access(analyst, company) => desk.change(folder, (edit ledger, now) => {
+    :end_access(analyst, company) => desk.change(desk.open(folder), (edit ledger, now) => {
       ledger.end_access(analyst, company, now)
       ""
     })
     :add_packet(packet, company, papers) => {
-      desk.add_packet(folder, packet, company, papers.path())
+      desk.add_packet(desk.open(folder), packet, company, papers.path())
       ""
     }
     :refile(packet, company) => refile(folder, packet, company)
-    :withdraw(packet) => desk.change(folder, (edit ledger, _) => {
+    :withdraw(packet) => desk.change(desk.open(folder), (edit ledger, _) => {
       ledger.withdraw(packet)
       ""
     })
-    :status => reports.status(desk.look(folder), Clock.now())
+    :status => reports.status(desk.look(desk.open(folder)), Clock.now())
     :serve => {
       service.serve(folder)
       ""
@@ -158,7 +159,7 @@ fn disclose(folder: Path, analyst: Name, company: Name, last_seen: time.Date?) -
       and any entry in saved.history { is_disclosure_of(entry, analyst, company, last_seen) }
   }
 
-  desk.change(folder, (edit ledger, now) => {
+  desk.change(desk.open(folder), (edit ledger, now) => {
     disclosure = ledger.disclose(analyst, company, last_seen, now)
     reports.disclosure(ledger, disclosure, now)
   })
@@ -171,9 +172,9 @@ fn refile(folder: Path, packet: Name, company: Name) -> Text {
   }
 
   // The ledger is all that it writes, so no papers change.
-  claim never uses files except [files.read, io.lock, desk.save]
+  claim never uses files except [files.read, desk.open, io.Folder.lock, desk.save]
 
-  desk.change(folder, (edit ledger, now) => {
+  desk.change(desk.open(folder), (edit ledger, now) => {
     ledger.refile(packet, company)
     reports.refiling(ledger, packet, company, now)
   })

@@ -152,7 +152,7 @@ test "a period is kept as the officer meant it, or is refused if she could mean 
       expect outcome.exit_code == 2 and not exists("desk")
     } else {
       expect outcome == CommandResult {}
-      expect main_host().run_function(() => desk.look("desk")).period == meant
+      expect main_host().run_function(() => desk.look(desk.open("desk"))).period == meant
     }
   })
 }
@@ -776,6 +776,20 @@ test "a link among the desk's files can't lead out of it" with scenarios {
   })
 }
 
+test "a link among the desk's files is followed within it, and stays a link" with scenarios {
+  with_packets(() => {
+    place = each("desk/private", ledger_file, "desk/private/papers")
+    move(system.any_path(place), "desk/moved")
+    from_link = if place == "desk/private" { "moved" } else { "../moved" }
+    make_link(each("/here/desk/moved", from_link), place)
+    _ = ok("add-packet acme-2 acme in/acme")
+    _ = ok("claim acme-2 --for bob --into out")
+    expect read_file("out/terms") == "acme's terms" and ok("status").contains("held by bob")
+    link = main_host().run_function(() => io.stat_no_follow(system.any_path(place)))
+    expect link?.kind == :link
+  })
+}
+
 fn start_service() -> HostProcess {
   service = start_command("serve")
   expect becomes_true(5s, () => service.stderr().contains("serving analysts"))
@@ -960,8 +974,8 @@ test "whenever a desk is replaced, a running command keeps to its own, or fails"
     (command, sign) = each(swapped_commands)
     is_whole = each(true, false)
 
-    // A command's first two operations open its desk, and until then it hasn't begun with either.
-    n = each(3..=max_operations)
+    // A command's first operation opens its desk, and until then it hasn't begun with either.
+    n = each(2..=max_operations)
     outcome = run_with_pause(command, n, () => swap_desks(is_whole))
     if not exists("old") { swap_desks(is_whole) }
 
@@ -975,6 +989,28 @@ test "whenever a desk is replaced, a running command keeps to its own, or fails"
       expect (outcome.stderr + service.stderr()).contains("moved or replaced")
         or outcome.stderr.contains("can't reach the desk's service")
     }
+  })
+}
+
+test "whenever a desk is replaced as its service starts, the other desk isn't served"
+    with scenarios {
+  with_two_desks(() => {
+    (service, _) = sim.pause_at_file_operation(
+      each(2..=max_operations),
+      1m,
+      () => {
+        started = start_command("serve")
+        expect becomes_true(5s, () => started.stderr() != "")
+        started
+      },
+      _ => swap_desks(true),
+    )
+
+    if not exists("old") { swap_desks(true) }
+    expect run_command("history")
+      == failure("can't reach the desk's service: ./desk/socket: refused")
+    expect run_command("--desk old history").exit_code == 3
+    expect service.stderr().contains("moved or replaced")
   })
 }
 

@@ -11,7 +11,7 @@ import sockets { Sockets }
 import server/listener { Connection, EndReason }
 import ./bundle
 import ./counter { Answer, Request }
-import ./desk
+import ./desk { Desk }
 import ./ledger { has_account }
 import ./names { Name }
 import ./refusals { Refusal }
@@ -25,8 +25,13 @@ pub Reply is Json
 
 // Returns after SIGTERM.
 pub fn serve(folder: Path) {
-  _ = desk.look(folder)  // A desk that can't be used is reported now, and not to the first analyst.
+  opened = desk.open(folder)
+  _ = desk.look(opened)  // A desk that can't be used is reported now, and not to the first analyst.
+
+  // A socket can only be made by its path, which has to lead to this desk before and after.
+  desk.check_private(opened)
   socket = net.listen_at("{folder}/socket")
+  desk.check_private(opened)
   if Sockets.set_permissions(socket, 0o666, none, none) is not :done {
     fail error.other("the socket couldn't be opened to other users")
   }
@@ -40,12 +45,12 @@ pub fn serve(folder: Path) {
       request_read_timeout: 10s,
     },
     () => Net.accept(socket),
-    (edit connection) => handle(folder, edit connection),
+    (edit connection) => handle(opened, edit connection),
     (_, _) => {},
   )
 }
 
-fn handle(folder: Path, edit connection: Connection) {
+fn handle(opened: Desk, edit connection: Connection) {
   // The request is made as the analyst whose account the kernel named, and in no other way.
   claim before counter.answer(_, analyst, _) {
     any Sockets.peer_credentials returned :known(caller) {
@@ -61,7 +66,7 @@ fn handle(folder: Path, edit connection: Connection) {
     return reply(edit connection, :refused("that isn't a request"))
   }
 
-  answer = answer_user(folder, caller.user, request) catch e {
+  answer = answer_user(opened, caller.user, request) catch e {
     return reply(edit connection, match e {
       Refusal(refusal) => :refused(refusal.message())
       desk.Fault(fault) => log_failure(fault.message())
@@ -81,9 +86,9 @@ fn handle(folder: Path, edit connection: Connection) {
   }
 }
 
-fn answer_user(folder: Path, uid: Int, request: Request) -> Answer {
-  analyst = desk.look(folder).analyst_with_uid(uid) else fail Refusal.unknown_account(uid)
-  counter.answer(folder, analyst, request)
+fn answer_user(opened: Desk, uid: Int, request: Request) -> Answer {
+  analyst = desk.look(opened).analyst_with_uid(uid) else fail Refusal.unknown_account(uid)
+  counter.answer(opened, analyst, request)
 }
 
 // The details are for the officer, since they can name another analyst's packet.
