@@ -157,13 +157,33 @@ test "a period is kept as the officer meant it, or is refused if she could mean 
   })
 }
 
+fn lost_ledger() -> CommandResult {
+  failure("{ledger_file} is damaged: it's missing, though the desk has been used")
+}
+
+test "a desk that has lost a disclosure isn't started afresh, though it has no papers"
+    with scenarios {
+  with_desk(() => {
+    _ = ok("disclose bob acme --ongoing")
+    saved = read_file(ledger_file) else panic("it was saved")
+    remove_file(ledger_file)
+    for command in ["status", "init --period 90d", "serve", "add-packet acme-1 acme in/acme"] {
+      expect run_command(command) == lost_ledger()
+    }
+
+    expect read_file(ledger_file) is none
+    write_file(ledger_file, saved)
+    expect ok("status").contains("bob  acme  ongoing")
+  })
+}
+
 test "a damaged or missing ledger isn't taken for an empty one" with scenarios {
   with_desk(() => {
     write_file(ledger_file, "")
     expect run_command("add-company initech").exit_code == 3
     expect read_file(ledger_file) == ""
     remove_file(ledger_file)
-    expect run_command("add-company initech") == failure("there is no desk at desk")
+    expect run_command("add-company initech") == lost_ledger()
   })
 }
 
