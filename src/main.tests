@@ -1248,6 +1248,60 @@ test "the officer records disclosures on an older desk" with scenarios {
   })
 }
 
+// Loses the ledger, alone or with its folder. Nothing may then take the desk for a new one.
+fn check_loss_is_noticed() {
+  lost: Path = if each(false, true) { "desk/private" } else { "desk/private/ledger.json" }
+  main_host().run_function(() => io.remove_tree(lost))
+  for command in ["status", "init --period 90d", "enroll eve", "history --for bob", "serve"] {
+    outcome = run_command(command)
+    expect outcome.exit_code == 3 and outcome.stderr.contains("{ledger_file} is damaged")
+  }
+
+  expect not exists(lost)
+}
+
+test "whichever command first changes a desk, the loss of its ledger is noticed" with scenarios {
+  with_older_desk(older_ledger, () => {
+    _ = ok(
+      each(
+        "add-company hooli",
+        "rivals acme initech",
+        "enroll dan",
+        "retire bob",
+        "disclose bob acme --ongoing",
+        "add-packet acme-2 acme in/acme",
+        "refile acme-1 initech",
+        "withdraw acme-1",
+        "return globex-1 --for ann",
+        "finish globex-1 --for ann",
+      )
+    )
+    check_loss_is_noticed()
+  })
+}
+
+test "whatever fails in a desk's first change, if that's kept, its loss is noticed" with scenarios {
+  set_time_limit(120s)
+  with_machine(() => {
+    _ = ok("init --period 90d")
+    _ = simulate(() => run_command("enroll ann"))
+    if each(false, true) { _ = ok("enroll bob") }
+    power_loss()
+    if ok("status") != empty_status("90 days") { check_loss_is_noticed() }
+  })
+}
+
+test "a report or a refusal doesn't count as a change to a new desk" with scenarios {
+  with_machine(() => {
+    _ = ok("init --period 90d")
+    _ = ok("status")
+    expect is_refused("retire ann", "no analyst")
+    remove_file(ledger_file)
+    expect run_command("status") == failure("there is no desk at desk")
+    _ = ok("init --period 90d")
+  })
+}
+
 fn either_access() -> Text { each("--ongoing", "--last-seen {today()}") }
 
 test "a disclosure is recorded whole or not at all" with scenarios {
