@@ -26,6 +26,7 @@ None.
     the two are rivals, she's barred from both.
 17. A running command, the service included, keeps to the desk that it began with, or fails. It leaves
     a desk that took that one's place unchanged.
+18. A desk that has lost its record is never taken for a new one.
 
 ## Other rules
 - A bar begins at the claim, and ends one period after she returns or finishes the packet.
@@ -77,8 +78,8 @@ None.
 - While its desk is moved or replaced the service keeps running, fails each request and logs why. If
   that happens in the instant that it makes its socket, it exits, and may leave a dead one in the other.
 - Nothing checks an analyst's own way to the socket, or the way to `--into` or to a packet's folder.
-- A desk that has papers but no ledger is damaged, and even `init` fails on it. The officer has to
-  restore the ledger, or move the desk away to start with no history.
+- A desk that has no ledger, or no private folder, is damaged if it has papers or has been changed since
+  `init`. Even `init` fails on it. A refusal isn't a change, but a repeat that succeeds is.
 - A retired analyst isn't eligible for anything. She can't retire while she holds a packet, and
   enrolling her again brings her back with her history.
 - An account belongs to one analyst for good, and an analyst has at most one.

@@ -42,6 +42,10 @@ it had got. An edit that keeps both a file's size and its modification time can 
 
 There are also `status`, `withdraw PACKET` and `retire ANALYST`.
 
+The first change after `init` leaves an empty file, has-ledger, in the desk's folder. A desk that then
+loses its record, private/ledger.json, is damaged, and every command fails. Restore the record, or move
+the whole desk away to start with no history. An older desk gets that file at its next change.
+
 ## The analysts
 The officer runs `serve`, which listens at a Unix socket in the desk. Analysts set the same
 REVIEW_DESK, and the kernel tells the service whose account is calling.
@@ -136,6 +140,7 @@ analyst already has a rival's papers. The desk's record is called its ledger.
 - Each waiting packet that had an eligible reviewer before a claim still has one after it. She may be
   a rival packet's last reviewer too, and then both packets are stuck.
 - A packet has at most one holder.
+- The has-ledger file is safely on disk first.
 
 **Proved,** of papers and accounts:
 - A delivery begins only once it's safely on disk that the analyst holds the packet, and only if no
@@ -178,7 +183,7 @@ is only tested.
   as it was saved. The tests race simulated and real processes, and simulate kills, power cuts and a
   failing disk.
 - That `init` refuses a period in `m`, keeps any other as it's given and never replaces a desk, even
-  one that has lost its ledger, and that nobody retires while she holds a packet.
+  one that has lost its ledger after a change, and that nobody retires while she holds a packet.
 - That `add-packet` notices a change to its folder, at each point of the copy, and that a running command
   keeps out of a desk that replaces its own, at each of its file operations.
 - That each command does what its name says, by examples. The ledger, the choice and the rows of the

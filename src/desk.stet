@@ -1,5 +1,6 @@
 // The desk on disk:
 //
+//     DESK/has-ledger            an empty file, there from the first change on, which outlasts private/
 //     DESK/private/              only its owner may enter, and its flock orders all changes
 //     DESK/private/ledger.json   replaced whole, so a crash leaves the old one or the new
 //     DESK/private/papers/       a bundle for each packet
@@ -44,6 +45,7 @@ fn private_path(desk: Path) -> Path { "{desk}/private" }
 
 const ledger_name = "ledger.json"
 const papers_name = "papers"
+const mark_name = "has-ledger"
 
 // This reads nothing yet, and each use checks the desk for itself.
 pub fn open(path: Path) -> Desk {
@@ -74,6 +76,7 @@ pub fn create(path: Path, period: Period) {
   }
 
   _ = check_folder(path, path, forbidden: 0o022)
+  if not io.exists(private_path(path)) { check_unmarked(path) }
   io.make_private_folders(private_path(path))
   desk = open(path)
   check_private(desk)
@@ -124,7 +127,11 @@ spec fn was_found_ours(opened: io.Folder, folder: Path, forbidden: u16) -> Bool 
 
 fn check_folder(desk: Path, folder: Path, forbidden: Int) -> Metadata {
   is_there = check_way(folder) catch io.Error { reason: :missing | :not_folder, .. } { false }
-  if not is_there { fail Fault.no_desk(desk.display()) }
+  if not is_there {
+    check_unmarked(desk)
+    fail Fault.no_desk(desk.display())
+  }
+
   found = file_details.metadata(folder, follow: true) else fail Fault.no_desk(desk.display())
   if found.user != Process.user() { fail Fault.not_owner(folder.display()) }
   if (found.mode & forbidden) != 0 { fail Fault.too_open(folder.display()) }
@@ -216,18 +223,29 @@ fn load(desk: Desk) -> Ledger {
     fail Fault.no_desk(desk.path.display())
   }
 
-  json.decode_saved<Ledger>(saved) catch e { fail damaged(desk, "{e}") }
+  json.decode_saved<Ledger>(saved) catch e { fail damaged(desk.path, "{e}") }
 }
 
-fn damaged(desk: Desk, why: Str) -> Fault { :damaged(desk.private.name_of(ledger_name), why) }
+fn damaged(desk: Path, why: Str) -> Fault {
+  :damaged("{private_path(desk).display()}/{ledger_name}", why)
+}
 
-// For a desk that has no ledger. Papers are only stored once there is one, so they show that it was
-// lost, along with any claims on them.
+const lost_after_use = "it's missing, though the desk has been used"
+
+// For a desk that has no ledger. Its mark shows that there was one. So do papers, which are all
+// that an older desk may have.
 fn check_never_used(desk: Desk) {
-  stored = open_papers(desk).list_names() catch io.Error { reason: :missing, .. } { return }
+  stored = open_papers(desk).list_names() catch io.Error { reason: :missing, .. } { [] }
   if not stored.is_empty() {
-    fail damaged(desk, "it's missing, though the desk has papers")
+    fail damaged(desk.path, "it's missing, though the desk has papers")
   }
+
+  if desk.top.exists(mark_name) { fail damaged(desk.path, lost_after_use) }
+}
+
+// The same, for one that doesn't even have a private folder to open.
+fn check_unmarked(desk: Path) {
+  if io.exists("{desk}/{mark_name}") { fail damaged(desk, lost_after_use) }
 }
 
 fn save(desk: Desk, ledger: Ledger) {
@@ -237,6 +255,15 @@ fn save(desk: Desk, ledger: Ledger) {
     }
   }
 
+  // No change is saved until the desk's mark is safely on disk.
+  claim before io.Folder.save {
+    any io.Folder.open_to_write(folder, name, creates, _, durable) returned _ {
+      identical(folder, desk.top) and name == mark_name and creates and durable
+    }
+  }
+
+  // This syncs a mark that's already there too, since whoever made it may have been killed first.
+  _ = desk.top.open_to_write(mark_name, mode: 0o600)
   place = locate_ledger(desk)
   place.folder.save(place.name, json.encode(ledger))
 }

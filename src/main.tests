@@ -461,7 +461,7 @@ test "whatever file is lost or cut short, setting up again lifts no bar and repl
       main_host().edit_disk(disk => disk.files.keys().filter(path => path.starts_with("desk/")))
     file = each(files)
     whole = read_file_bytes(file) else panic("it was listed")
-    match each(none, 0, whole.size / 2, whole.size - 1) {
+    match each(none, 0, whole.size / 2, max(whole.size - 1, 0)) {
       none => remove_file(file)
       some(size) => write_file(file, whole[..size])
     }
