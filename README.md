@@ -191,16 +191,21 @@ is only tested.
   companies and up to five analysts.
 - A desk with 100,000 claims, 2,000 companies and 500 analysts, and then with 100,000 disclosures too.
   Each command took about half a second or less, even refiling a packet with 100,000 more claims on it.
+  A refiling compares each holder's claims on the packet with hers on its rivals, so one analyst with
+  10,000 of each took half a second, and with 100,000 of each, 45 seconds.
 
-**Checked at run time:** that the ledger is consistent, and the owners and modes of the desk's folder,
-its private folder and the way to them. It's proved that those owners and modes are checked before each
-use of the ledger, and again after any wait for other commands, and that the check stops at the first
-folder or link that's at fault. That it takes the same way as Linux does is only tested. A link inside
-the private folder only has to stay within the desk, so don't point one at a folder that others can use.
+**Checked at run time:** that the ledger is consistent, that the desk's folder and its private folder
+are still the ones that the command opened, and the owners and modes of those and of the way to them.
+It's proved that the folders are checked before each use of the ledger, and again after any wait for
+other commands, and that the check stops at the first folder or link that's at fault. That it takes the
+same way as Linux does, and follows a link among the desk's files rightly, is only tested. A link in
+place of the ledger or the papers' folder only has to stay within the desk, so don't point one at a
+folder that others can use.
 
 **Not covered:** The tests run under one real account. Other callers are only simulated, so no
 second user has tried to get in. Root, the officer and the machine's clock are trusted. A folder
 that's opened up just after a check isn't noticed until the next one, and a swap that was made while
 it was open isn't noticed once it's closed again, if the desk then passes the checks.
+A desk that loses has-ledger and its papers along with its ledger can't be told from a new one.
 Restoring an old copy of the desk forgets the claims, disclosures and refilings since. Papers can't be
 taken back once their delivery has begun.

@@ -1,6 +1,6 @@
 // The desk on disk:
 //
-//     DESK/has-ledger            an empty file, there from the first change on, which outlasts private/
+//     DESK/has-ledger            empty, and there from the first change on, even if private/ is lost
 //     DESK/private/              only its owner may enter, and its flock orders all changes
 //     DESK/private/ledger.json   replaced whole, so a crash leaves the old one or the new
 //     DESK/private/papers/       a bundle for each packet
