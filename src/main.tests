@@ -1593,3 +1593,53 @@ test "a waiting packet isn't stuck over a rival that's still held" with scenario
     expect ok("claim acme-2 --for bob --into out") == "acme-2\n"
   })
 }
+
+// Ann has finished Acme's first packet, and has ongoing access to Initech. Bob has seen nothing.
+const ledger_with_one_untouched = [
+  `{"period":315360000,"rivals":{"acme":["globex"],"globex":["acme"],"initech":[]},`,
+  `"analysts":{"ann":{"is_retired":false},"bob":{"is_retired":false}},`,
+  `"packets":{"acme-0":{"company":"acme","stage":"finished"},`,
+  `"acme-1":{"company":"acme","stage":"waiting"},`,
+  `"globex-1":{"company":"globex","stage":"waiting"}},`,
+  `"history":[{"analyst":"ann","packet":"acme-0","company":"acme",`,
+  `"opened":"2026-12-01T09:00:00.000Z","closed":"2026-12-05T18:00:00.000Z"},`,
+  `{"analyst":"ann","company":"initech","opened":"2026-12-07T09:00:00.000Z"}]}`,
+].join("")
+
+test "the officer retires a packet's last reviewer, and then withdraws the packet" with scenarios {
+  with_older_desk(ledger_with_one_untouched, () => {
+    expect run_command("claim acme-1 --for bob --into out")
+      == refusal("bob is the last eligible reviewer for globex-1")
+    expect ok("retire bob") == "Work left without anyone:\n  globex-1  nobody is eligible\n"
+    expect ok("withdraw globex-1") == ""
+    expect ok("status") == """
+      Barred period: 3,650 days
+      Companies:
+        acme     1 eligible  rivals: globex
+        globex   0 eligible  rivals: acme
+        initech  1 eligible  no rivals
+      Analysts:
+        ann  no account
+        bob  no account, retired
+      Packets:
+        acme-0    acme    finished
+        acme-1    acme    waiting
+        globex-1  globex  withdrawn
+      Disclosures:
+        ann  initech  ongoing
+      Work left without anyone: none
+
+      """
+    expect ok("end-access ann initech") == ""
+    expect run_command("end-access ann initech")
+      == refusal("ann has no ongoing disclosure on initech")
+  })
+}
+
+test "init doesn't start afresh in a folder that has only a desk's mark" with scenarios {
+  with_machine(() => {
+    write_file("desk/has-ledger", "")
+    expect run_command("init --period 90d") == lost_ledger()
+    expect not exists("desk/private")
+  })
+}
