@@ -4,6 +4,8 @@
 //     DESK/private/              only its owner may enter, and its flock orders all changes
 //     DESK/private/ledger.json   replaced whole, so a crash leaves the old one or the new
 //     DESK/private/papers/       a bundle for each packet
+//
+// Here `desk` is always an open Desk, and `path` is the path of a desk's own folder.
 import file_details
 import io
 import json
@@ -11,7 +13,7 @@ import unix { Metadata, Process }
 import ./bundle
 import ./ledger { Ledger, Period, may_read }
 import ./names { Name }
-import ./way { Hazard }
+import ./way { Hazard, others_can_write }
 
 // Why the desk can't be used. Each case holds a path.
 pub type Fault =
@@ -41,11 +43,14 @@ pub fn Fault.message(self) -> Text {
 // path may come to lead to another desk at any moment.
 pub type Desk { path: Path, top: io.Folder, private: io.Folder }
 
-fn private_path(desk: Path) -> Path { "{desk}/private" }
+fn private_path(path: Path) -> Path { "{path}/private" }
 
 const ledger_name = "ledger.json"
 const papers_name = "papers"
 const mark_name = "has-ledger"
+
+// The bits of a mode that give the group or other users any access at all.
+const others_have_access = 0o077
 
 // This reads nothing yet, and each use checks the desk for itself.
 pub fn open(path: Path) -> Desk {
@@ -54,8 +59,8 @@ pub fn open(path: Path) -> Desk {
     Desk { path, top: io.Folder.open_to_edit(path), private }
   } catch e {
     // These usually have a better reason.
-    _ = check_folder(path, path, forbidden: 0o022)
-    _ = check_folder(path, private_path(path), forbidden: 0o077)
+    _ = check_folder(path, path, forbidden: others_can_write)
+    _ = check_folder(path, private_path(path), forbidden: others_have_access)
     fail e
   }
 }
@@ -75,29 +80,35 @@ pub fn create(path: Path, period: Period) {
     file_details.chmod(path, 0o711)
   }
 
-  _ = check_folder(path, path, forbidden: 0o022)
+  _ = check_folder(path, path, forbidden: others_can_write)
   if not io.exists(private_path(path)) { check_unmarked(path) }
   io.make_private_folders(private_path(path))
   desk = open(path)
-  check_private(desk)
+  check_safe_to_use(desk)
   _lock = wait_for_turn(desk, desk.private)
   if desk.private.exists(ledger_name) { fail Fault.desk_exists(path.display()) }
   check_never_used(desk)
   desk.private.save_new(ledger_name, json.encode(Ledger.new(period)))
 }
 
-// Whoever could write the desk's folder could swap the private one for an older copy. Even root is
-// refused on another's desk, since its owner couldn't read the files that root would leave.
+// Fails unless both open folders are still at the desk's path, belong to this account, are closed
+// to others, and lie at the end of a way that nobody else could change.
 //
-// A desk that has moved is refused too, since it's no longer its way that was checked.
-pub fn check_private(desk: Desk) {
+// Whoever could write the desk's folder could swap the private one for an older copy. Even root is
+// refused on another's desk, since its owner couldn't read the files that root would leave. A desk
+// that has moved is refused too, since it's no longer its way that was checked.
+pub fn check_safe_to_use(desk: Desk) {
+  // The modes are written out here, so that a slip in one of the constants would be caught.
   claim if succeeds {
     was_found_ours(desk.top, desk.path, 0o022)
       and was_found_ours(desk.private, private_path(desk.path), 0o077)
   }
 
-  check_same(desk.top, check_folder(desk.path, desk.path, forbidden: 0o022))
-  check_same(desk.private, check_folder(desk.path, private_path(desk.path), forbidden: 0o077))
+  check_same(desk.top, check_folder(desk.path, desk.path, forbidden: others_can_write))
+  check_same(
+    desk.private,
+    check_folder(desk.path, private_path(desk.path), forbidden: others_have_access),
+  )
   if not io.is_within(private_path(desk.path), desk.path) { fail desk.private.error("", :denied) }
 }
 
@@ -125,14 +136,14 @@ spec fn was_found_ours(opened: io.Folder, folder: Path, forbidden: u16) -> Bool 
   }
 }
 
-fn check_folder(desk: Path, folder: Path, forbidden: Int) -> Metadata {
+fn check_folder(path: Path, folder: Path, forbidden: Int) -> Metadata {
   is_there = check_way(folder) catch io.Error { reason: :missing | :not_folder, .. } { false }
   if not is_there {
-    check_unmarked(desk)
-    fail Fault.no_desk(desk.display())
+    check_unmarked(path)
+    fail Fault.no_desk(path.display())
   }
 
-  found = file_details.metadata(folder, follow: true) else fail Fault.no_desk(desk.display())
+  found = file_details.metadata(folder, follow: true) else fail Fault.no_desk(path.display())
   if found.user != Process.user() { fail Fault.not_owner(folder.display()) }
   if (found.mode & forbidden) != 0 { fail Fault.too_open(folder.display()) }
   found
@@ -174,7 +185,7 @@ fn locate(desk: Desk, name: Str, path: Path) -> Place {
   if desk.private.stat(name)?.kind != :link { return Place { folder: desk.private, name } }
   top = io.real_path(desk.path)
   target = io.real_path(path)
-  check_private(desk)  // Those went by the path.
+  check_safe_to_use(desk)  // Those went by the path.
   below = target.strip_prefix("{top.trim_suffix("/")}/") else fail desk.private.error(name, :denied)
   Place { folder: desk.top, name: below }
 }
@@ -226,8 +237,8 @@ fn load(desk: Desk) -> Ledger {
   json.decode_saved<Ledger>(saved) catch e { fail damaged(desk.path, "{e}") }
 }
 
-fn damaged(desk: Path, why: Str) -> Fault {
-  :damaged("{private_path(desk).display()}/{ledger_name}", why)
+fn damaged(path: Path, why: Str) -> Fault {
+  :damaged("{private_path(path).display()}/{ledger_name}", why)
 }
 
 const lost_after_use = "it's missing, though the desk has been used"
@@ -244,8 +255,8 @@ fn check_never_used(desk: Desk) {
 }
 
 // The same, for one that doesn't even have a private folder to open.
-fn check_unmarked(desk: Path) {
-  if io.exists("{desk}/{mark_name}") { fail damaged(desk, lost_after_use) }
+fn check_unmarked(path: Path) {
+  if io.exists("{path}/{mark_name}") { fail damaged(path, lost_after_use) }
 }
 
 fn save(desk: Desk, ledger: Ledger) {
@@ -270,7 +281,7 @@ fn save(desk: Desk, ledger: Ledger) {
 
 // Returns the ledger for a report. It takes no lock, so decide nothing by it.
 pub fn look(desk: Desk) -> Ledger {
-  check_private(desk)
+  check_safe_to_use(desk)
   load(desk)
 }
 
@@ -282,12 +293,12 @@ spec fn has_taken_turn(desk: Desk) -> Bool {
 
 // A wait for a lock can be long, so a check that was made before it isn't enough.
 spec fn was_checked_since_waiting(desk: Desk) -> Bool {
-  after io.Folder.lock returned _ { check_private(desk) returned _ }
+  after io.Folder.lock returned _ { check_safe_to_use(desk) returned _ }
 }
 
 fn wait_for_turn(desk: Desk, folder: io.Folder) -> io.Lock {
   lock = folder.lock()
-  check_private(desk)
+  check_safe_to_use(desk)
   lock
 }
 
@@ -298,7 +309,7 @@ pub fn change<T: Owned, E>(desk: Desk, action: fn(edit Ledger, Moment) -> T fail
   claim before Clock.now { has_taken_turn(desk) }
   claim if succeeds { save returned _ }
 
-  check_private(desk)
+  check_safe_to_use(desk)
   _lock = wait_for_turn(desk, desk.private)
   var ledger = load(desk)
   answer = action(edit ledger, Clock.now())
@@ -324,8 +335,8 @@ pub fn add_packet(desk: Desk, name: Name, company: Name, folder: Path) {
       and packet.company == company
   }
 
-  check_private(desk)
-  if overlaps(desk.path, folder) { fail Fault.overlaps(folder.display()) }
+  check_safe_to_use(desk)
+  if overlaps(desk, folder) { fail Fault.overlaps(folder.display()) }
   place = locate_papers(desk)
   place.folder.make_folders(place.name, mode: 0o700)
   papers = open_papers(desk)
@@ -347,8 +358,8 @@ spec fn is_papers_folder(desk: Desk, folder: io.Folder) -> Bool {
   any open_papers(of) returned papers { identical(of, desk) and identical(papers, folder) }
 }
 
-fn overlaps(desk: Path, folder: Path) -> Bool {
-  io.is_within(desk, folder) or io.is_within(folder, private_path(desk))
+fn overlaps(desk: Desk, folder: Path) -> Bool {
+  io.is_within(desk.path, folder) or io.is_within(folder, private_path(desk.path))
 }
 
 // A packet's bundle. Only `hand_out` makes one.

@@ -16,8 +16,8 @@ import ./reports
 import ./service
 
 // Every save is part of a change, and follows from what that change loaded by the ledger's rules.
-claim before desk.save(folder, saved) inside desk.change {
-  last desk.load(folder) returned loaded and follows_the_rules(loaded, saved)
+claim before desk.save(opened, saved) inside desk.change {
+  last desk.load(opened) returned loaded and follows_the_rules(loaded, saved)
 }
 
 // The rules are given the clock's time, which is read once the change has its turn.
@@ -26,8 +26,8 @@ claim before desk.save(_, saved) inside desk.change {
 }
 
 // Each use of the ledger first checks whose desk it is, and that nobody else could swap it.
-claim before desk.load(folder) inside desk.look, desk.change, desk.add_packet {
-  desk.check_private(folder) returned _
+claim before desk.load(opened) inside desk.look, desk.change, desk.add_packet {
+  desk.check_safe_to_use(opened) returned _
 }
 
 // No command writes to the desk in another way, which would get round those rules.

@@ -29,9 +29,9 @@ pub fn serve(folder: Path) {
   _ = desk.look(opened)  // A desk that can't be used is reported now, and not to the first analyst.
 
   // A socket can only be made by its path, which has to lead to this desk before and after.
-  desk.check_private(opened)
+  desk.check_safe_to_use(opened)
   socket = net.listen_at("{folder}/socket")
-  desk.check_private(opened)
+  desk.check_safe_to_use(opened)
   if Sockets.set_permissions(socket, 0o666, none, none) is not :done {
     fail error.other("the socket couldn't be opened to other users")
   }

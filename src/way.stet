@@ -8,6 +8,9 @@ import unix { Metadata }
 const root_user = 0
 const sticky_bit = 0o1000
 
+// The bits of a mode that let the group or other users write.
+pub const others_can_write = 0o022
+
 // Linux gives up on a path after this many links.
 const max_links = 40
 
@@ -70,7 +73,7 @@ spec fn is_safe_to_pass(place: Metadata?, officer: Int) -> Bool {
 
 // In a sticky folder, other users can rename only what they own.
 fn lets_others_rename(folder: Metadata) -> Bool {
-  (folder.mode & 0o022) != 0 and (folder.mode & sticky_bit) == 0
+  (folder.mode & others_can_write) != 0 and (folder.mode & sticky_bit) == 0
 }
 
 // The names in a path, last first. An absolute path begins with a step to "/".
