@@ -58,9 +58,9 @@ pub fn open(path: Path) -> Desk {
     private = io.Folder.open_to_edit(private_path(path))
     Desk { path, top: io.Folder.open_to_edit(path), private }
   } catch e {
-    // These usually have a better reason.
-    _ = check_folder(path, path, forbidden: others_can_write)
-    _ = check_folder(path, private_path(path), forbidden: others_have_access)
+    // The system only says "missing" or "denied", and an inspection can usually say why.
+    if inspect_top(path) is :faulty(fault) { fail fault }
+    if inspect_private(path) is :faulty(fault) { fail fault }
     fail e
   }
 }
@@ -73,21 +73,24 @@ pub fn create(path: Path, period: Period) {
     }
   }
 
-  _ = check_way(path)
+  _ = way.check(path, Process.user()) catch Hazard(hazard) { fail way_fault(path, hazard) }
   if not io.exists(path) {
     // Another `init` may get there first. The chmod gives back what a strict umask takes away.
     file_details.make_folder(path, 0o711) catch io.Error { reason: :exists, .. } {}
     file_details.chmod(path, 0o711)
   }
 
-  _ = check_folder(path, path, forbidden: others_can_write)
-  if not io.exists(private_path(path)) { check_unmarked(path) }
+  if inspect_top(path) is :faulty(fault) { fail fault }
+  if not io.exists(private_path(path)) and remains_at(path) is some(remains) {
+    fail no_ledger(path, remains)
+  }
+
   io.make_private_folders(private_path(path))
   desk = open(path)
   check_safe_to_use(desk)
   _lock = wait_for_turn(desk, desk.private)
   if desk.private.exists(ledger_name) { fail Fault.desk_exists(path.display()) }
-  check_never_used(desk)
+  if remains_in(desk) is some(remains) { fail no_ledger(desk.path, remains) }
   desk.private.save_new(ledger_name, json.encode(Ledger.new(period)))
 }
 
@@ -104,15 +107,18 @@ pub fn check_safe_to_use(desk: Desk) {
       and was_found_ours(desk.private, private_path(desk.path), 0o077)
   }
 
-  check_same(desk.top, check_folder(desk.path, desk.path, forbidden: others_can_write))
-  check_same(
-    desk.private,
-    check_folder(desk.path, private_path(desk.path), forbidden: others_have_access),
-  )
+  check_found(desk.top, inspect_top(desk.path))
+  check_found(desk.private, inspect_private(desk.path))
   if not io.is_within(private_path(desk.path), desk.path) { fail desk.private.error("", :denied) }
 }
 
-fn check_same(opened: io.Folder, found: Metadata) {
+// Fails unless the inspection found the very folder that's open, and nothing wrong with it.
+fn check_found(opened: io.Folder, finding: Finding) {
+  found = match finding {
+    :sound(found) => found
+    :faulty(fault) => fail fault
+  }
+
   held = opened.stat()
   if held?.device != found.device or held?.inode != found.inode { fail Fault.replaced(opened.name) }
 }
@@ -136,28 +142,41 @@ spec fn was_found_ours(opened: io.Folder, folder: Path, forbidden: u16) -> Bool 
   }
 }
 
-fn check_folder(path: Path, folder: Path, forbidden: Int) -> Metadata {
-  is_there = check_way(folder) catch io.Error { reason: :missing | :not_folder, .. } { false }
-  if not is_there {
-    check_unmarked(path)
-    fail Fault.no_desk(path.display())
-  }
+// What's at the path of one of the desk's two folders.
+type Finding = sound(Metadata) | faulty(Fault)
 
-  found = file_details.metadata(folder, follow: true) else fail Fault.no_desk(path.display())
-  if found.user != Process.user() { fail Fault.not_owner(folder.display()) }
-  if (found.mode & forbidden) != 0 { fail Fault.too_open(folder.display()) }
-  found
+fn inspect_top(path: Path) -> Finding {
+  inspect(path, forbidden: others_can_write) else :faulty(no_ledger(path, remains_at(path)))
 }
 
-fn check_way(folder: Path) -> Bool {
-  way.check(folder, Process.user()) catch Hazard(hazard) {
-    // On another officer's desk, it's the caller who is out of place, and not that officer's
-    // folders.
-    if hazard is :foreign(_, owner) and belongs_to(folder, owner) {
-      fail Fault.not_owner(folder.display())
-    }
+fn inspect_private(path: Path) -> Finding {
+  inspect(private_path(path), forbidden: others_have_access)
+    else :faulty(no_ledger(path, remains_at(path)))
+}
 
-    fail Fault.swappable(hazard)
+// Returns none if the folder isn't there.
+fn inspect(folder: Path, forbidden: Int) -> Finding? {
+  is_there = way.check(folder, Process.user()) catch e {
+    match e {
+      Hazard(hazard) => return :faulty(way_fault(folder, hazard))
+      io.Error { reason: :missing | :not_folder, .. } => false
+      io.Error(cause) => fail cause
+    }
+  }
+
+  if not is_there { return none }
+  found = try file_details.metadata(folder, follow: true)
+  if found.user != Process.user() { return :faulty(:not_owner(folder.display())) }
+  if (found.mode & forbidden) != 0 { return :faulty(:too_open(folder.display())) }
+  :sound(found)
+}
+
+// On another officer's desk, it's the caller who is out of place, and not that officer's folders.
+fn way_fault(folder: Path, hazard: Hazard) -> Fault {
+  if hazard is :foreign(_, owner) and belongs_to(folder, owner) {
+    :not_owner(folder.display())
+  } else {
+    :swappable(hazard)
   }
 }
 
@@ -230,8 +249,7 @@ fn load(desk: Desk) -> Ledger {
     place = locate_ledger(desk)
     place.folder.read(place.name)
   } catch io.Error { reason: :missing, .. } {
-    check_never_used(desk)
-    fail Fault.no_desk(desk.path.display())
+    fail no_ledger(desk.path, remains_in(desk))
   }
 
   json.decode_saved<Ledger>(saved) catch e { fail damaged(desk.path, "{e}") }
@@ -241,22 +259,27 @@ fn damaged(path: Path, why: Str) -> Fault {
   :damaged("{private_path(path).display()}/{ledger_name}", why)
 }
 
-const lost_after_use = "it's missing, though the desk has been used"
+// What shows that a desk once had a ledger. Papers are all that an older desk may have.
+type Remains = papers | mark
 
-// For a desk that has no ledger. Its mark shows that there was one. So do papers, which are all
-// that an older desk may have.
-fn check_never_used(desk: Desk) {
-  stored = open_papers(desk).list_names() catch io.Error { reason: :missing, .. } { [] }
-  if not stored.is_empty() {
-    fail damaged(desk.path, "it's missing, though the desk has papers")
+// Tells a desk that has lost its ledger from one that never had one.
+fn no_ledger(path: Path, remains: Remains?) -> Fault {
+  match remains {
+    none => :no_desk(path.display())
+    some(:papers) => damaged(path, "it's missing, though the desk has papers")
+    some(:mark) => damaged(path, "it's missing, though the desk has been used")
   }
-
-  if desk.top.exists(mark_name) { fail damaged(desk.path, lost_after_use) }
 }
 
-// The same, for one that doesn't even have a private folder to open.
-fn check_unmarked(path: Path) {
-  if io.exists("{path}/{mark_name}") { fail damaged(path, lost_after_use) }
+fn remains_in(desk: Desk) -> Remains? {
+  stored = open_papers(desk).list_names() catch io.Error { reason: :missing, .. } { [] }
+  if not stored.is_empty() { return :papers }
+  if desk.top.exists(mark_name) { :mark } else { none }
+}
+
+// A desk that has no private folder can't be opened, and has no papers to look for.
+fn remains_at(path: Path) -> Remains? {
+  if io.exists("{path}/{mark_name}") { :mark } else { none }
 }
 
 fn save(desk: Desk, ledger: Ledger) {
