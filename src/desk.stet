@@ -45,8 +45,20 @@ pub type Desk { path: Path, top: io.Folder, private: io.Folder }
 
 fn private_path(path: Path) -> Path { "{path}/private" }
 
-const ledger_name = "ledger.json"
-const papers_name = "papers"
+// What the private folder holds.
+table Stored | file_name: Str {
+  ledger     | "ledger.json"
+  papers     | "papers"
+}
+
+// The names are spelled out again, since `stet check` can't trace a path that's built from one.
+fn Stored.path(self, path: Path) -> Path {
+  match self {
+    :ledger => "{path}/private/ledger.json"
+    :papers => "{path}/private/papers"
+  }
+}
+
 const mark_name = "has-ledger"
 
 // The bits of a mode that give the group or other users any access at all.
@@ -89,9 +101,9 @@ pub fn create(path: Path, period: Period) {
   desk = open(path)
   check_safe_to_use(desk)
   _lock = wait_for_turn(desk, desk.private)
-  if desk.private.exists(ledger_name) { fail Fault.desk_exists(path.display()) }
+  if desk.private.exists(Stored.ledger.file_name) { fail Fault.desk_exists(path.display()) }
   if remains_in(desk) is some(remains) { fail no_ledger(desk.path, remains) }
-  desk.private.save_new(ledger_name, json.encode(Ledger.new(period)))
+  desk.private.save_new(Stored.ledger.file_name, json.encode(Ledger.new(period)))
 }
 
 // Fails unless both open folders are still at the desk's path, belong to this account, are closed
@@ -191,32 +203,26 @@ type Place { folder: read io.Folder, name: Text }
 
 // An open folder follows no link, so this finds where one in the private folder leads. That mustn't
 // be out of the desk, to a place whose way wasn't checked.
-fn locate(desk: Desk, name: Str, path: Path) -> Place {
+fn locate(desk: Desk, stored: Stored) -> Place {
   from desk
   claim if succeeds {
-    (identical(result.folder, desk.private) and result.name == name)
+    (identical(result.folder, desk.private) and result.name == stored.file_name)
       or (identical(result.folder, desk.top)
         and any io.Folder.stat(folder, link) returned some(found) {
-          identical(folder, desk.private) and link == name and found.kind is :link
+          identical(folder, desk.private) and link == stored.file_name and found.kind is :link
         })
   }
 
+  name = stored.file_name
   if desk.private.stat(name)?.kind != :link { return Place { folder: desk.private, name } }
   top = io.real_path(desk.path)
-  target = io.real_path(path)
+  target = io.real_path(stored.path(desk.path))
   check_safe_to_use(desk)  // Those went by the path.
   below = target.strip_prefix("{top.trim_suffix("/")}/") else fail desk.private.error(name, :denied)
   Place { folder: desk.top, name: below }
 }
 
-// The paths are spelled out so that `stet check` can trace them.
-fn locate_ledger(desk: Desk) -> Place {
-  locate(desk, ledger_name, "{desk.path}/private/ledger.json")
-}
-
-fn locate_papers(desk: Desk) -> Place { locate(desk, papers_name, "{desk.path}/private/papers") }
-
-spec fn is_place_of(desk: Desk, wanted: Str, folder: io.Folder, name: Str) -> Bool {
+spec fn is_place_of(desk: Desk, wanted: Stored, folder: io.Folder, name: Str) -> Bool {
   any locate(of, located) returned place {
     identical(of, desk)
       and located == wanted
@@ -228,11 +234,11 @@ spec fn is_place_of(desk: Desk, wanted: Str, folder: io.Folder, name: Str) -> Bo
 fn open_papers(desk: Desk) -> io.Folder {
   claim if succeeds {
     any io.Folder.subfolder(folder, name) returned papers {
-      is_place_of(desk, papers_name, folder, name) and identical(papers, result)
+      is_place_of(desk, :papers, folder, name) and identical(papers, result)
     }
   }
 
-  place = locate_papers(desk)
+  place = locate(desk, :papers)
   place.folder.subfolder(place.name)
 }
 
@@ -240,13 +246,13 @@ fn open_papers(desk: Desk) -> io.Folder {
 fn load(desk: Desk) -> Ledger {
   claim if succeeds {
     any io.Folder.read(folder, name) returned saved {
-      is_place_of(desk, ledger_name, folder, name)
+      is_place_of(desk, :ledger, folder, name)
         and identical(json.decode_saved<Ledger>(saved), result)
     }
   }
 
   saved = {
-    place = locate_ledger(desk)
+    place = locate(desk, :ledger)
     place.folder.read(place.name)
   } catch io.Error { reason: :missing, .. } {
     fail no_ledger(desk.path, remains_in(desk))
@@ -256,7 +262,7 @@ fn load(desk: Desk) -> Ledger {
 }
 
 fn damaged(path: Path, why: Str) -> Fault {
-  :damaged("{private_path(path).display()}/{ledger_name}", why)
+  :damaged("{private_path(path).display()}/{Stored.ledger.file_name}", why)
 }
 
 // What shows that a desk once had a ledger. Papers are all that an older desk may have.
@@ -285,7 +291,7 @@ fn remains_at(path: Path) -> Remains? {
 fn save(desk: Desk, ledger: Ledger) {
   claim if succeeds {
     any io.Folder.save(folder, name, bytes, _, durable) returned _ {
-      is_place_of(desk, ledger_name, folder, name) and bytes == json.encode(ledger) and durable
+      is_place_of(desk, :ledger, folder, name) and bytes == json.encode(ledger) and durable
     }
   }
 
@@ -298,7 +304,7 @@ fn save(desk: Desk, ledger: Ledger) {
 
   // This syncs a mark that's already there too, since whoever made it may have been killed first.
   _ = desk.top.open_to_write(mark_name, mode: 0o600)
-  place = locate_ledger(desk)
+  place = locate(desk, :ledger)
   place.folder.save(place.name, json.encode(ledger))
 }
 
@@ -360,7 +366,7 @@ pub fn add_packet(desk: Desk, name: Name, company: Name, folder: Path) {
 
   check_safe_to_use(desk)
   if overlaps(desk, folder) { fail Fault.overlaps(folder.display()) }
-  place = locate_papers(desk)
+  place = locate(desk, :papers)
   place.folder.make_folders(place.name, mode: 0o700)
   papers = open_papers(desk)
   _lock = wait_for_turn(desk, papers)
