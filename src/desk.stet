@@ -378,6 +378,8 @@ pub fn add_packet(desk: Desk, name: Name, company: Name, folder: Path) {
   papers.save_with(name, fill: add => bundle.pack(folder, add))
   stored = papers.stat(name)
   change(desk, (edit ledger, _) => {
+    // The papers' folder could have been moved or swapped since it was opened, which no lock stops.
+    // So it's opened again, to see that a claim would find the very file that was just stored.
     if stored is none or open_papers(desk).stat(name) != stored { fail Fault.replaced(papers.name) }
     ledger.add_packet(name, company)
   })
@@ -387,6 +389,12 @@ spec fn is_papers_folder(desk: Desk, folder: io.Folder) -> Bool {
   any open_papers(of) returned papers { identical(of, desk) and identical(papers, folder) }
 }
 
+// Whether the folder holds the desk, or is among its private files.
+//
+// `stet check` warns here that the folder isn't one that the program may edit. That's harmless:
+// `is_within` only reads, but by an operation that can also open a folder for changes, and check
+// assumes that it does. Adding `args` to `may edit` would quiet it, but let a packet's folder be
+// written.
 fn overlaps(desk: Desk, folder: Path) -> Bool {
   io.is_within(desk.path, folder) or io.is_within(folder, private_path(desk.path))
 }
