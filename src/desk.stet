@@ -71,8 +71,8 @@ pub fn open(path: Path) -> Desk {
     Desk { path, top: io.Folder.open_to_edit(path), private }
   } catch e {
     // The system only says "missing" or "denied", and an inspection can usually say why.
-    if inspect_top(path) is :faulty(fault) { fail fault }
-    if inspect_private(path) is :faulty(fault) { fail fault }
+    if inspect(path, :top) is :faulty(fault) { fail fault }
+    if inspect(path, :private) is :faulty(fault) { fail fault }
     fail e
   }
 }
@@ -92,7 +92,7 @@ pub fn create(path: Path, period: Period) {
     file_details.chmod(path, 0o711)
   }
 
-  if inspect_top(path) is :faulty(fault) { fail fault }
+  if inspect(path, :top) is :faulty(fault) { fail fault }
   if not io.exists(private_path(path)) and remains_at(path) is some(remains) {
     fail no_ledger(path, remains)
   }
@@ -119,8 +119,8 @@ pub fn check_safe_to_use(desk: Desk) {
       and was_found_ours(desk.private, private_path(desk.path), 0o077)
   }
 
-  check_found(desk.top, inspect_top(desk.path))
-  check_found(desk.private, inspect_private(desk.path))
+  check_found(desk.top, inspect(desk.path, :top))
+  check_found(desk.private, inspect(desk.path, :private))
   if not io.is_within(private_path(desk.path), desk.path) { fail desk.private.error("", :denied) }
 }
 
@@ -154,20 +154,17 @@ spec fn was_found_ours(opened: io.Folder, folder: Path, forbidden: u16) -> Bool 
   }
 }
 
-// What's at the path of one of the desk's two folders.
+// The desk's two folders, with the modes that each mustn't have.
+table Level | forbidden: Int {
+  top       | others_can_write
+  private   | others_have_access
+}
+
+// What's at the path of one of them.
 type Finding = sound(Metadata) | faulty(Fault)
 
-fn inspect_top(path: Path) -> Finding {
-  inspect(path, forbidden: others_can_write) else :faulty(no_ledger(path, remains_at(path)))
-}
-
-fn inspect_private(path: Path) -> Finding {
-  inspect(private_path(path), forbidden: others_have_access)
-    else :faulty(no_ledger(path, remains_at(path)))
-}
-
-// Returns none if the folder isn't there.
-fn inspect(folder: Path, forbidden: Int) -> Finding? {
+fn inspect(path: Path, level: Level) -> Finding {
+  folder = if level is :top { path } else { private_path(path) }
   is_there = way.check(folder, Process.user()) catch e {
     match e {
       Hazard(hazard) => return :faulty(way_fault(folder, hazard))
@@ -176,10 +173,10 @@ fn inspect(folder: Path, forbidden: Int) -> Finding? {
     }
   }
 
-  if not is_there { return none }
-  found = try file_details.metadata(folder, follow: true)
+  if not is_there { return :faulty(no_ledger(path, remains_at(path))) }
+  found = file_details.metadata(folder, follow: true) else return :faulty(:no_desk(path.display()))
   if found.user != Process.user() { return :faulty(:not_owner(folder.display())) }
-  if (found.mode & forbidden) != 0 { return :faulty(:too_open(folder.display())) }
+  if (found.mode & level.forbidden) != 0 { return :faulty(:too_open(folder.display())) }
   :sound(found)
 }
 
