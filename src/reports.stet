@@ -101,8 +101,8 @@ pub fn status(ledger: Ledger, now: Moment) -> Text {
       :waiting => "waiting"
       :held(at) => {
         holder = ledger.history[at].analyst
-        is_clear = staffing.is_eligible(holder, packet.company)
-        if is_clear { "held by {holder}" } else { "held by {holder}, in CONFLICT" }
+        is_barred = staffing.is_holder_barred(packet)
+        if is_barred { "held by {holder}, in CONFLICT" } else { "held by {holder}" }
       }
       :finished => "finished"
       :withdrawn => "withdrawn"

@@ -7,28 +7,33 @@ import ./ledger {
 import ./names { Name }
 import ./refusals { Refusal }
 
-// The people around one company. `tied` have a binding claim or disclosure on it, and `eligible`
-// may take its packets.
-data Pool { tied: Set<Name>, eligible: Set<Name>, has_waiting: Bool }
+// The people and the work around one company.
+data Pool {
+  tied: Set<Name>,      // who has a binding claim or disclosure on it
+  eligible: Set<Name>,  // who may take its packets
+  has_waiting: Bool = false,
+  has_barred_holder: Bool = false,
+}
 
 // The ledger at one moment, indexed so that no question has to go through the history again.
 pub type Staffing {
   pub readonly ledger: read Ledger,
   pub readonly now: Moment,
   pools: Map<Name, Pool>,
-  stalled: Set<Name>,  // the companies that have a stalled packet
 }
-  claim every company: Name { @stalled.has(company) == has_stalled(@ledger, company, @now) }
   claim every company, _ in @ledger.rivals { @pools.has(company) }
-  claim every company, pool in @pools { is_accurate(pool, @ledger, company, @now) }
+  claim every company, pool in @pools { has_right_people(pool, @ledger, company, @now) }
+  claim every company, pool in @pools {
+    pool.has_waiting == has_waiting(@ledger, company)
+      and pool.has_barred_holder == has_barred_holder(@ledger, company, @now)
+  }
 
-spec fn is_accurate(pool: Pool, ledger: Ledger, company: Str, now: Moment) -> Bool {
+spec fn has_right_people(pool: Pool, ledger: Ledger, company: Str, now: Moment) -> Bool {
   (every name: Name { pool.tied.has(name) == is_tied(ledger, name, company, now) })
     and (every name: Name {
       pool.eligible.has(name) == is_eligible(ledger, name, company, now)
     })
     and pool.eligible.size == head_count(ledger, company, now)
-    and pool.has_waiting == has_waiting(ledger, company)
 }
 
 spec fn still_binds(ledger: Ledger, entry: Exposure, now: Moment) -> Bool {
@@ -45,15 +50,29 @@ spec fn head_count(ledger: Ledger, company: Str, now: Moment) -> Int {
   ledger.analysts.entry_list().count(entry => is_eligible(ledger, entry.key, company, now))
 }
 
+// The packet is held, and its holder has been barred from it since her claim.
+spec fn is_holder_barred(ledger: Ledger, packet: Packet, now: Moment) -> Bool {
+  packet.stage is :held(at)
+    and ledger.history.get(at) is some(entry)
+    and not is_eligible(ledger, entry.analyst, packet.company, now)
+}
+
+spec fn has_barred_holder(ledger: Ledger, company: Str, now: Moment) -> Bool {
+  opaque
+  any _, packet in ledger.packets {
+    packet.company == company and is_holder_barred(ledger, packet, now)
+  }
+}
+
 pub fn Staffing.new(ledger: Ledger, now: Moment) -> Staffing {
   claim identical(result.ledger, ledger) and result.now == now
 
   ties = ties_by_company(ledger, now)
-  waiting = waiting_companies(ledger)
   var pools = Map<Name, Pool>()
   for company, rivals in ledger.rivals {
     invariant every done, _ in ledger.rivals { _rest.has(done) or pools.has(done) }
-    invariant every done, pool in pools { is_accurate(pool, ledger, done, now) }
+    invariant every done, pool in pools { has_right_people(pool, ledger, done, now) }
+    invariant every _, pool in pools { not pool.has_waiting and not pool.has_barred_holder }
 
     eligible = active_except(ledger, tied_to_any(ties, rivals))
     prove every name: Name {
@@ -61,24 +80,34 @@ pub fn Staffing.new(ledger: Ledger, now: Moment) -> Staffing {
     }
 
     prove eligible.size == head_count(ledger, company, now)
-    pools[company] = Pool { tied: ties[company], eligible, has_waiting: waiting.has(company) }
+    pools[company] = Pool { tied: ties[company], eligible }
   }
 
-  var stalled = Set<Name>()
   for _, packet in ledger.packets {
-    invariant every company: Name {
-      stalled.has(company) == any done, other in ledger.packets {
-        not _rest.has(done) and other.company == company and is_stalled(ledger, other, now)
+    invariant every company, _ in ledger.rivals { pools.has(company) }
+    invariant every company, pool in pools { has_right_people(pool, ledger, company, now) }
+    invariant every company, pool in pools {
+      pool.has_waiting == any done, other in ledger.packets {
+        not _rest.has(done) and other.company == company and other.stage is :waiting
       }
     }
 
-    :held(at) = packet.stage else continue
-    if not pools[packet.company].eligible.has(ledger.history[at].analyst) {
-      _ = stalled.add(packet.company)
+    invariant every company, pool in pools {
+      pool.has_barred_holder == any done, other in ledger.packets {
+        not _rest.has(done) and other.company == company and is_holder_barred(ledger, other, now)
+      }
     }
+
+    if packet.stage is :waiting { pools[packet.company].has_waiting = true }
+    if bars_holder(pools, ledger, packet) { pools[packet.company].has_barred_holder = true }
   }
 
-  Staffing { ledger, now, pools, stalled }
+  Staffing { ledger, now, pools }
+}
+
+// This takes the pools, since it's also needed before there's a Staffing.
+fn bars_holder(pools: Map<Name, Pool>, ledger: Ledger, packet: Packet) -> Bool {
+  packet.stage is :held(at) and not pools[packet.company].eligible.has(ledger.history[at].analyst)
 }
 
 fn ties_by_company(ledger: Ledger, now: Moment) -> Map<Name, Set<Name>> {
@@ -118,17 +147,6 @@ fn tied_to_any(ties: Map<Name, Set<Name>>, companies: Set<Name>) -> Set<Name> {
   found
 }
 
-fn waiting_companies(ledger: Ledger) -> Set<Name> {
-  claim every company: Name { result.has(company) == has_waiting(ledger, company) }
-
-  var companies = Set<Name>()
-  for _, packet in ledger.packets {
-    if packet.stage is :waiting { _ = companies.add(packet.company) }
-  }
-
-  companies
-}
-
 fn active_except(ledger: Ledger, barred: Set<Name>) -> Set<Name> {
   claim every name: Name {
     result.has(name)
@@ -159,6 +177,12 @@ pub fn Staffing.is_eligible(self, analyst: Name, company: Str) -> Bool {
   claim result == is_eligible(@ledger, analyst, company, @now)
 
   @pools[company].eligible.has(analyst)
+}
+
+pub fn Staffing.is_holder_barred(self, packet: Packet) -> Bool {
+  claim result == is_holder_barred(@ledger, packet, @now)
+
+  bars_holder(@pools, @ledger, packet)
 }
 
 // She's one of the reviewers for a waiting packet of this company's.
@@ -227,29 +251,15 @@ fn Staffing.fewest_left(self, analyst: Name, company: Str) -> Int? {
   fewest
 }
 
-// A packet is stalled if its holder has been barred from it since her claim.
-spec fn is_stalled(ledger: Ledger, packet: Packet, now: Moment) -> Bool {
-  packet.stage is :held(at)
-    and ledger.history.get(at) is some(entry)
-    and not is_eligible(ledger, entry.analyst, packet.company, now)
-}
-
-spec fn has_stalled(ledger: Ledger, company: Str, now: Moment) -> Bool {
-  opaque
-  any _, packet in ledger.packets {
-    packet.company == company and is_stalled(ledger, packet, now)
-  }
-}
-
-// The packets that are waiting, or those that would be once all stalled ones were returned. A
-// return changes nobody's eligibility, so that's all that it would change.
+// The packets that are waiting, or those that would be once all barred holders had returned theirs.
+// A return changes nobody's eligibility, so that's all that it would change.
 type Queue = as_it_is | once_returned
 
-// She's the only one who could take over a stalled packet of one of the company's rivals.
+// She's the only one who could take over from a barred holder at one of the company's rivals.
 spec fn is_last_replacement(ledger: Ledger, name: Str, company: Str, now: Moment) -> Bool {
   opaque
   ledger.rivals.get(company) is some(rivals) and any rival in rivals {
-    has_stalled(ledger, rival, now) and is_only_one_eligible(ledger, name, rival, now)
+    has_barred_holder(ledger, rival, now) and is_only_one_eligible(ledger, name, rival, now)
   }
 }
 
@@ -265,14 +275,17 @@ spec fn is_left_without_anyone(ledger: Ledger, packet: Packet, now: Moment) -> B
   if packet.stage is :waiting {
     not has_taker(ledger, packet.company, :as_it_is, now)
   } else {
-    is_stalled(ledger, packet, now) and not has_taker(ledger, packet.company, :once_returned, now)
+    is_holder_barred(ledger, packet, now)
+      and not has_taker(ledger, packet.company, :once_returned, now)
   }
 }
 
 fn Staffing.is_last_replacement(self, analyst: Name, company: Str) -> Bool {
   claim result == is_last_replacement(@ledger, analyst, company, @now)
 
-  @ledger.rivals[company].any(rival => @stalled.has(rival) and @is_only_one(analyst, rival))
+  @ledger.rivals[company].any(
+    rival => @pools[rival].has_barred_holder and @is_only_one(analyst, rival)
+  )
 }
 
 fn Staffing.is_only_one(self, analyst: Name, company: Str) -> Bool {
@@ -310,16 +323,7 @@ pub table Gap | explanation: Str {
   stuck       | "stuck: everyone eligible is a rival packet's last reviewer"
 }
 
-// Whether the packet is waiting, or its holder has been barred from it since her claim.
-fn Staffing.needs_someone(self, packet: Packet) -> Bool {
-  match packet.stage {
-    :waiting => true
-    :held(at) => not @is_eligible(@ledger.history[at].analyst, packet.company)
-    :finished | :withdrawn => false
-  }
-}
-
-// Returns the packets that need someone, and that nobody can take on.
+// Returns the packets that are waiting or have a barred holder, and that nobody can take on.
 pub fn Staffing.gaps(self) -> Map<Name, Gap> {
   claim every name, packet in @ledger.packets {
     result.has(name) == is_left_without_anyone(@ledger, packet, @now)
@@ -331,16 +335,17 @@ pub fn Staffing.gaps(self) -> Map<Name, Gap> {
   }
 
   stuck_now = @stuck_among(@pools.keys(), :as_it_is)
-  stuck_once_returned = @stuck_among(@stalled.keys(), :once_returned)
+  stuck_once_returned =
+    @stuck_among(@pools.keys().filter(company => @pools[company].has_barred_holder), :once_returned)
   var gaps = Map<Name, Gap>()
   for name, packet in @ledger.packets {
     invariant every done, other in @ledger.packets {
       gaps.has(done) == (not _rest.has(done) and is_left_without_anyone(@ledger, other, @now))
     }
 
-    if not @needs_someone(packet) { continue }
+    if packet.stage is not :waiting and not @is_holder_barred(packet) { continue }
     stuck = if packet.stage is :waiting { stuck_now } else { stuck_once_returned }
-    prove packet.stage is :waiting or @stalled.has(packet.company)
+    prove packet.stage is :waiting or @pools[packet.company].has_barred_holder
     if @reviewer_count(packet.company) == 0 {
       gaps[name] = :nobody
     } else if stuck.has(packet.company) {
@@ -371,7 +376,8 @@ spec fn becomes_last(
   queue: Queue,
   now: Moment,
 ) -> Bool {
-  (has_waiting(ledger, company) or (queue is :once_returned and has_stalled(ledger, company, now)))
+  (has_waiting(ledger, company)
+      or (queue is :once_returned and has_barred_holder(ledger, company, now)))
     and stays_eligible(ledger, tie, name, company, now)
     and every other, _ in ledger.analysts {
       other == name or not stays_eligible(ledger, tie, other, company, now)
@@ -414,7 +420,7 @@ spec fn is_harmless(ledger: Ledger, tie: Tie, now: Moment) -> Bool {
 
 spec fn gains_a_gap(ledger: Ledger, tie: Tie, company: Str, now: Moment) -> Bool {
   (has_waiting(ledger, company) and loses_last_taker(ledger, tie, company, :as_it_is, now))
-    or (has_stalled(ledger, company, now)
+    or (has_barred_holder(ledger, company, now)
       and loses_last_taker(ledger, tie, company, :once_returned, now))
 }
 
@@ -422,7 +428,7 @@ fn Staffing.becomes_last(self, tie: Tie, name: Name, company: Name, queue: Queue
   claim result == becomes_last(@ledger, tie, name, company, queue, @now)
 
   pool = @pools[company]
-  (pool.has_waiting or (queue is :once_returned and @stalled.has(company)))
+  (pool.has_waiting or (queue is :once_returned and pool.has_barred_holder))
     and pool.eligible.has(name)
     and not tie.bars(@ledger, name, company)
     and pool.eligible.all(other => other == name or tie.bars(@ledger, other, company))
@@ -450,7 +456,7 @@ fn Staffing.gains_a_gap(self, tie: Tie, company: Name) -> Bool {
   claim result == gains_a_gap(@ledger, tie, company, @now)
 
   (@pools[company].has_waiting and @loses_last_taker(tie, company, :as_it_is))
-    or (@stalled.has(company) and @loses_last_taker(tie, company, :once_returned))
+    or (@pools[company].has_barred_holder and @loses_last_taker(tie, company, :once_returned))
 }
 
 // A tie can only affect the rivals, who lose a reviewer, and their own rivals, whose reviewers may
