@@ -193,8 +193,6 @@ spec fn is_wanted(ledger: Ledger, name: Str, company: Str, now: Moment) -> Bool 
 // The reviewers that a company's waiting packets would have without her. It's none if nothing is
 // waiting, or she isn't one of them.
 fn Staffing.left_without(self, analyst: Name, company: Str) -> Size? {
-  claim (result == 0)
-    == (has_waiting(@ledger, company) and is_only_one_eligible(@ledger, analyst, company, @now))
   claim (result is not none) == is_wanted(@ledger, analyst, company, @now)
   claim if result is some(left) { left == head_count(@ledger, company, @now) - 1 }
 
@@ -219,7 +217,6 @@ spec fn is_fewest_left(fewest: Int?, ledger: Ledger, name: Str, company: Str, no
 // The fewest reviewers left for any waiting packet that would lose the analyst if she took on this
 // company. It's none if no packet would lose her.
 fn Staffing.fewest_left(self, analyst: Name, company: Str) -> Int? {
-  claim (result == 0) == is_needed_by_rival(@ledger, analyst, company, @now)
   claim is_fewest_left(result, @ledger, analyst, company, @now)
 
   var fewest: Int? = none
@@ -238,12 +235,6 @@ fn Staffing.fewest_left(self, analyst: Name, company: Str) -> Int? {
         and left == head_count(@ledger, done, @now) - 1
     }
 
-    invariant (fewest == 0) == any done in rivals {
-      not _rest.has(done)
-        and has_waiting(@ledger, done)
-        and is_only_one_eligible(@ledger, analyst, done, @now)
-    }
-
     left = @left_without(analyst, rival) else continue
     fewest = min(fewest else left, left)
   }
@@ -254,6 +245,15 @@ fn Staffing.fewest_left(self, analyst: Name, company: Str) -> Int? {
 // The packets that are waiting, or those that would be once all barred holders had returned theirs.
 // A return changes nobody's eligibility, so that's all that it would change.
 type Queue = as_it_is | once_returned
+
+spec fn is_queued(ledger: Ledger, company: Str, queue: Queue, now: Moment) -> Bool {
+  has_waiting(ledger, company)
+    or (queue is :once_returned and has_barred_holder(ledger, company, now))
+}
+
+fn Pool.has_packet_in(self, queue: Queue) -> Bool {
+  @has_waiting or (queue is :once_returned and @has_barred_holder)
+}
 
 // She's the only one who could take over from a barred holder at one of the company's rivals.
 spec fn is_last_replacement(ledger: Ledger, name: Str, company: Str, now: Moment) -> Bool {
@@ -280,19 +280,22 @@ spec fn is_left_without_anyone(ledger: Ledger, packet: Packet, now: Moment) -> B
   }
 }
 
-fn Staffing.is_last_replacement(self, analyst: Name, company: Str) -> Bool {
-  claim result == is_last_replacement(@ledger, analyst, company, @now)
+// Whether she's the last eligible reviewer of a rival's packet in this queue.
+fn Staffing.is_needed_by_rival(self, analyst: Name, company: Str, queue: Queue) -> Bool {
+  claim result
+    == (is_needed_by_rival(@ledger, analyst, company, @now)
+      or (queue is :once_returned and is_last_replacement(@ledger, analyst, company, @now)))
 
-  @ledger.rivals[company].any(
-    rival => @pools[rival].has_barred_holder and @is_only_one(analyst, rival)
-  )
+  @ledger.rivals[company].any(rival => @is_last_reviewer(analyst, rival, queue))
 }
 
-fn Staffing.is_only_one(self, analyst: Name, company: Str) -> Bool {
-  claim result == is_only_one_eligible(@ledger, analyst, company, @now)
+fn Staffing.is_last_reviewer(self, analyst: Name, company: Str, queue: Queue) -> Bool {
+  claim result
+    == (is_queued(@ledger, company, queue, @now)
+      and is_only_one_eligible(@ledger, analyst, company, @now))
 
-  eligible = @pools[company].eligible
-  eligible.size == 1 and eligible.has(analyst)
+  pool = @pools[company]
+  pool.has_packet_in(queue) and pool.eligible.size == 1 and pool.eligible.has(analyst)
 }
 
 // Whether everyone who is eligible for this company is the last reviewer of a rival packet in the
@@ -302,10 +305,7 @@ fn Staffing.is_stuck(self, company: Str, queue: Queue) -> Bool {
     == (has_reviewer(@ledger, company, @now) and not has_taker(@ledger, company, queue, @now))
 
   eligible = @pools[company].eligible
-  not eligible.is_empty() and eligible.all(analyst => {
-    @fewest_left(analyst, company) == 0
-      or (queue is :once_returned and @is_last_replacement(analyst, company))
-  })
+  not eligible.is_empty() and eligible.all(analyst => @is_needed_by_rival(analyst, company, queue))
 }
 
 fn Staffing.stuck_among(self, companies: [Name], queue: Queue) -> Set<Name> {
@@ -376,8 +376,7 @@ spec fn becomes_last(
   queue: Queue,
   now: Moment,
 ) -> Bool {
-  (has_waiting(ledger, company)
-      or (queue is :once_returned and has_barred_holder(ledger, company, now)))
+  is_queued(ledger, company, queue, now)
     and stays_eligible(ledger, tie, name, company, now)
     and every other, _ in ledger.analysts {
       other == name or not stays_eligible(ledger, tie, other, company, now)
@@ -428,7 +427,7 @@ fn Staffing.becomes_last(self, tie: Tie, name: Name, company: Name, queue: Queue
   claim result == becomes_last(@ledger, tie, name, company, queue, @now)
 
   pool = @pools[company]
-  (pool.has_waiting or (queue is :once_returned and pool.has_barred_holder))
+  pool.has_packet_in(queue)
     and pool.eligible.has(name)
     and not tie.bars(@ledger, name, company)
     and pool.eligible.all(other => other == name or tie.bars(@ledger, other, company))
@@ -492,7 +491,7 @@ fn Staffing.is_harmless(self, tie: Tie) -> Bool {
   }
 
   @is_eligible(tie.analyst, tie.company)
-    and @fewest_left(tie.analyst, tie.company) != 0
+    and not @is_needed_by_rival(tie.analyst, tie.company, :as_it_is)
     and not near.any(company => @gains_a_gap(tie, company))
 }
 
@@ -611,7 +610,7 @@ fn Staffing.cost(self, analyst: Name, company: Str) -> Cost {
   // No head count is so large that it could be taken for none.
   prove fewest != Int.max_value()
   Cost {
-    strands_a_packet: fewest == 0,
+    strands_a_packet: @is_needed_by_rival(analyst, company, :as_it_is),
     makes_a_new_tie: not @pools[company].tied.has(analyst),
     someone_tied_could_do_it: @has_other_tied(analyst, company),
     scarcity: -(fewest else Int.max_value()),
