@@ -526,6 +526,10 @@ data Cost {
   strands_a_packet: Bool,
   makes_a_new_tie: Bool,
   someone_tied_could_do_it: Bool,
+  costs_a_rival_a_reviewer: Bool,
+
+  // The fewest reviewers that such a rival would have left, or 0 if there's no such rival. It's
+  // negated because more of them is better.
   scarcity: Int,
 }
 
@@ -572,8 +576,9 @@ spec fn is_cost(cost: Cost, ledger: Ledger, name: Str, company: Str, now: Moment
     and cost.makes_a_new_tie != is_tied(ledger, name, company, now)
     and cost.someone_tied_could_do_it == is_covered(ledger, name, company, now)
     and cost.scarcity >= -Int.max_value()
+    and (cost.costs_a_rival_a_reviewer or cost.scarcity == 0)
     and is_fewest_left(
-      if cost.scarcity == -Int.max_value() { none } else { -cost.scarcity },
+      if cost.costs_a_rival_a_reviewer { -cost.scarcity } else { none },
       ledger,
       name,
       company,
@@ -606,14 +611,12 @@ fn Staffing.cost(self, analyst: Name, company: Str) -> Cost {
   claim is_cost(result, @ledger, analyst, company, @now)
 
   fewest = @fewest_left(analyst, company)
-
-  // No head count is so large that it could be taken for none.
-  prove fewest != Int.max_value()
   Cost {
     strands_a_packet: @is_needed_by_rival(analyst, company, :as_it_is),
     makes_a_new_tie: not @pools[company].tied.has(analyst),
     someone_tied_could_do_it: @has_other_tied(analyst, company),
-    scarcity: -(fewest else Int.max_value()),
+    costs_a_rival_a_reviewer: fewest is not none,
+    scarcity: -(fewest else 0),
   }
 }
 
