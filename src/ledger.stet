@@ -35,7 +35,7 @@ pub type Outcome = returned | finished
 
 pub type Ledger {
   pub readonly period: Period,
-  pub readonly rivals: Map<Name, Set<Name>>,  // Every company has an entry.
+  pub readonly rivals: Map<Name, Set<Name>>,  // Every company has an entry: see `has_company`.
   pub readonly analysts: Map<Name, Analyst>,
   pub readonly packets: Map<Name, Packet>,  // oldest first
   pub readonly history: List<Exposure>,     // in the order recorded
@@ -46,17 +46,17 @@ pub type Ledger {
       other != company and @rivals.get(other) is some(back) and back.has(company)
     }
   }
-  claim every _, packet in @packets { @rivals.has(packet.company) }
+  claim every _, packet in @packets { is_company(@rivals, packet.company) }
   // A claim names its packet's company, unless it has ended and the packet has been refiled. It
   // stays open only while it's the packet's one holder.
   claim every at, entry in @history {
     if entry.packet is some(name) {
       @packets.get(name) is some(packet)
         and (packet.company == entry.company
-          or (entry.closed is not none and @rivals.has(entry.company)))
+          or (entry.closed is not none and is_company(@rivals, entry.company)))
         and (entry.closed is none) == (packet.stage == :held(at))
     } else {
-      @rivals.has(entry.company)
+      is_company(@rivals, entry.company)
     }
   }
   // A dated disclosure lasts for the whole of its day.
@@ -72,6 +72,8 @@ pub type Ledger {
   }
   claim every method { follows_the_rules(old self, self) }
   claim every method except [refile] { keeps_companies(old self, self) }
+
+spec fn is_company(rivals: Map<Name, Set<Name>>, name: Str) -> Bool { rivals.has(name) }
 
 pub spec fn follows_the_rules(before: Ledger, after: Ledger) -> Bool {
   forgets_nothing(before, after)
@@ -278,6 +280,9 @@ pub fn Ledger.new(period: Period) -> Ledger {
   Ledger { period, rivals: Map(), analysts: Map(), packets: Map(), history: [] }
 }
 
+// Whether it has been added, with or without rivals.
+pub fn Ledger.has_company(self, company: Str) -> Bool { @rivals.has(company) }
+
 pub fn Ledger.are_rivals(self, company: Str, other: Str) -> Bool {
   @rivals.get(company) is some(others) and others.has(other)
 }
@@ -347,8 +352,12 @@ pub fn Ledger.analyst_with_uid(self, uid: Int) -> Name? {
 }
 
 // Companies have to be added first, so that a misspelled one can't slip past a rivalry.
+fn Ledger.check_company(self, company: Str) {
+  if not @has_company(company) { fail Refusal.unknown_company(company) }
+}
+
 pub fn Ledger.add_company(edit self, company: Name) {
-  if @rivals.has(company) { fail Refusal.company_exists(company) }
+  if @has_company(company) { fail Refusal.company_exists(company) }
   @rivals[company] = Set()
 }
 
@@ -357,12 +366,10 @@ pub fn Ledger.declare_rivals(edit self, first: Name, second: Name) {
   claim if succeeds { @are_rivals(first, second) and @are_rivals(second, first) }
 
   if first == second { fail Refusal.own_rival(first) }
-  var of_first = copy @rivals.get(first) else fail Refusal.unknown_company(first)
-  var of_second = copy @rivals.get(second) else fail Refusal.unknown_company(second)
-  _ = of_first.add(second)
-  _ = of_second.add(first)
-  @rivals[first] = of_first
-  @rivals[second] = of_second
+  @check_company(first)
+  @check_company(second)
+  _ = @rivals[first].add(second)
+  _ = @rivals[second].add(first)
 }
 
 // An account belongs to one analyst for good, so nobody can shed her history by taking a new name.
@@ -394,7 +401,7 @@ pub fn Ledger.retire(edit self, name: Name) {
 
 pub fn Ledger.add_packet(edit self, name: Name, company: Name) {
   if @packets.has(name) { fail Refusal.packet_exists(name) }
-  if not @rivals.has(company) { fail Refusal.unknown_company(company) }
+  @check_company(company)
   @packets[name] = Packet { company, stage: :waiting }
 }
 
@@ -412,7 +419,7 @@ pub fn Ledger.refile(edit self, name: Name, company: Name) {
   claim succeeds
     == ((old @packets).get(name) is some(was)
       and was.stage is :waiting
-      and (old @rivals).has(company))
+      and is_company(old @rivals, company))
 
   claim if fails or (old @packets).get(name)?.company == company { identical(self, old self) }
   claim if succeeds { @packets.get(name) == Packet { company, stage: :waiting } }
@@ -446,7 +453,7 @@ pub fn Ledger.refile(edit self, name: Name, company: Name) {
 
   packet = @packets.get(name) else fail Refusal.unknown_packet(name)
   if packet.stage is not :waiting { fail Refusal.not_waiting(name) }
-  if not @rivals.has(company) { fail Refusal.unknown_company(company) }
+  @check_company(company)
   if packet.company == company { return }
 
   @history.append(missing_copies(@history.filter(entry => entry.packet == name), company))
@@ -612,7 +619,7 @@ pub spec fn is_disclosure_of(entry: Exposure, analyst: Str, company: Str, day: t
 
 fn Ledger.check_known(self, analyst: Str, company: Str) {
   if not @analysts.has(analyst) { fail Refusal.unknown_analyst(analyst) }
-  if not @rivals.has(company) { fail Refusal.unknown_company(company) }
+  @check_company(company)
 }
 
 // Records that the analyst has seen the company's papers outside the desk, or with no day, that she
@@ -627,7 +634,7 @@ pub fn Ledger.disclose(
 ) -> Exposure {
   claim succeeds
     == ((old @analysts).has(analyst)
-      and (old @rivals).has(company)
+      and is_company(old @rivals, company)
       and not (last_seen is some(day) and day.start_of_day() > now))
 
   claim identical(self, Ledger { ..old self, history: @history })

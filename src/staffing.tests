@@ -8,7 +8,7 @@ fn firm(analysts: [Name], packets: [Name], rivalries: [(Name, Name)]) -> Ledger 
   for analyst in analysts { ledger.enroll(analyst, none) }
   for packet in packets {
     company: Name = packet.cut('-').0
-    if not ledger.rivals.has(company) { ledger.add_company(company) }
+    if not ledger.has_company(company) { ledger.add_company(company) }
     ledger.add_packet(packet, company)
   }
 
