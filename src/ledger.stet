@@ -699,103 +699,3 @@ fn Ledger.find_disclosure(self, analyst: Str, company: Str, last_seen: time.Date
       and (last_seen is not none or entry.closed is none)
   })
 }
-
-spec fn began_before_bar_ended(ledger: Ledger, entry: Exposure, other: Exposure) -> Bool {
-  not (other.closed is some(closed) and entry.opened - closed >= ledger.period)
-}
-
-spec fn is_on_rival(ledger: Ledger, entry: Exposure, other: Exposure) -> Bool {
-  entry.analyst == other.analyst
-    and ledger.rivals.get(entry.company) is some(others)
-    and others.has(other.company)
-}
-
-spec fn is_clash(ledger: Ledger, entry: Exposure, other: Exposure) -> Bool {
-  is_on_rival(ledger, entry, other)
-    and began_before_bar_ended(ledger, other, entry)
-    and began_before_bar_ended(ledger, entry, other)
-}
-
-// It had begun by then, and its bar hadn't ended.
-spec fn was_in_force(ledger: Ledger, entry: Exposure, then: Moment) -> Bool {
-  entry.opened <= then and not (entry.closed is some(closed) and then - closed >= ledger.period)
-}
-
-// Returns her claims and disclosures on the company's rivals that were ever in force along with
-// this one, in the order recorded.
-pub fn Ledger.clashes(self, disclosure: Exposure) -> List<Exposure> {
-  claim result == @history.filter(entry => is_clash(self, disclosure, entry))
-
-  // No moment at which she was tied to both sides goes unreported.
-  claim every entry in @history {
-    every then: Moment {
-      if is_on_rival(self, entry, disclosure)
-          and was_in_force(self, entry, then)
-          and was_in_force(self, disclosure, then) {
-        result.has(entry)
-      }
-    }
-  }
-
-  @history.filter(entry => {
-    entry.analyst == disclosure.analyst
-      and @are_rivals(disclosure.company, entry.company)
-      and @overlaps(disclosure, entry)
-  })
-}
-
-// Whether each began before the other's bar ended.
-fn Ledger.overlaps(self, entry: Exposure, other: Exposure) -> Bool {
-  @is_binding(other, entry.opened) and @is_binding(entry, other.opened)
-}
-
-// It's not a claim on this packet, and clashes with one that is, taken as this company's.
-spec fn is_uncovered(ledger: Ledger, name: Name, company: Name, entry: Exposure) -> Bool {
-  entry.packet != name and any seen in ledger.history {
-    seen.packet == name and is_clash(ledger, Exposure { ..seen, company }, entry)
-  }
-}
-
-fn Ledger.claims_by_analyst(self, name: Name) -> Map<Name, List<Exposure>> {
-  claim every analyst, hers in result {
-    every seen in hers {
-      @history.has(seen) and seen.packet == name and seen.analyst == analyst
-    }
-  }
-
-  claim every seen in @history {
-    if seen.packet == name { result.get(seen.analyst) is some(hers) and hers.has(seen) }
-  }
-
-  @history.filter(entry => entry.packet == name).group_by(entry => entry.analyst)
-}
-
-// Returns the claims and disclosures that clash with this packet's claims, if its papers are really
-// this company's, in the order recorded.
-pub fn Ledger.refiling_clashes(self, name: Name, company: Name) -> List<Exposure> {
-  claim result == @history.filter(entry => is_uncovered(self, name, company, entry))
-
-  // No moment at which she was tied to both its papers and a rival's goes unreported.
-  claim every entry in @history {
-    every seen in @history {
-      every then: Moment {
-        if seen.packet == name
-            and entry.packet != name
-            and entry.analyst == seen.analyst
-            and @are_rivals(entry.company, company)
-            and was_in_force(self, entry, then)
-            and was_in_force(self, seen, then) {
-          result.has(entry)
-        }
-      }
-    }
-  }
-
-  by_analyst = @claims_by_analyst(name)
-  @history.filter(entry => {
-    entry.packet != name
-      and @are_rivals(company, entry.company)
-      and by_analyst.get(entry.analyst) is some(hers)
-      and hers.any(seen => @overlaps(seen, entry))
-  })
-}

@@ -1,4 +1,5 @@
 import json
+import ./clashes
 
 const day = 24h
 
@@ -313,7 +314,7 @@ fn clashes_with_claim(opened: Moment, closed: Moment?) -> Bool {
   ledger.claim_packet("ann", "globex-1", opened)
   if closed is some(then) { ledger.close_claim("ann", "globex-1", :finished, then) }
   disclosure = ledger.disclose("ann", "acme", date_of(200), on_day(5000))
-  ledger.clashes(disclosure) == [ledger.history[0]]
+  clashes.of_disclosure(ledger, disclosure) == [ledger.history[0]]
 }
 
 test "a clash needs each to begin before the other's bar ends, however long ago" {
@@ -333,7 +334,7 @@ test "only her own claims and disclosures on rivals clash" {
   _ = ledger.disclose("ann", "globex", date_of(9), now)
   rival = ledger.disclose("ann", "globex", date_of(10), now)
   disclosure = ledger.disclose("ann", "acme", none, now)
-  expect ledger.clashes(disclosure) == [rival]
+  expect clashes.of_disclosure(ledger, disclosure) == [rival]
 }
 
 test "ending her access starts its period, but not before the disclosure began" {

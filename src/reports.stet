@@ -1,6 +1,7 @@
 // The ledger, put into words.
 import time
 import unicode
+import ./clashes
 import ./ledger { Exposure, Ledger }
 import ./names { Name }
 import ./refusals { Refusal }
@@ -73,12 +74,12 @@ pub fn history(ledger: Ledger, analyst: Name, now: Moment) -> Text {
 
 pub fn disclosure(ledger: Ledger, entry: Exposure, now: Moment) -> Text {
   "Disclosed for {entry.analyst}: {entry.company}, {standing(ledger, entry, now)}\n"
-    + section("Clashes", history_rows(ledger, ledger.clashes(entry), now))
+    + section("Clashes", history_rows(ledger, clashes.of_disclosure(ledger, entry), now))
     + gaps(ledger, now)
 }
 
 pub fn refiling(ledger: Ledger, packet: Name, company: Name, now: Moment) -> Text {
-  rows = claims_first(ledger.refiling_clashes(packet, company))
+  rows = claims_first(clashes.of_refiling(ledger, packet, company))
     .map(entry => [entry.analyst] + history_row(ledger, entry, now))
   section("Clashes", rows) + gaps(ledger, now)
 }
