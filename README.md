@@ -150,7 +150,7 @@ analyst already has a rival's papers. The desk's record is called its ledger.
   and no disclosure, analyst, rivalry or packet's company. That her `history` prints only her own claims
   and disclosures is only tested.
 - `disclose` and `refile` report only once the disclosure or the packet's new company is safely on disk.
-  `refile` writes nothing but the ledger, so no papers change.
+  `refile` writes nothing but the ledger and has-ledger, so no papers change.
 
 **Proved,** of how the commands decide. Passing them the right ledger and time, and printing the answers,
 is only tested.

@@ -108,24 +108,24 @@ fn run(folder: Path, command: Command) -> Text {
       desk.create(folder, setup.period.length)
       ""
     }
-    :add_company(company) => desk.change(desk.open(folder), (edit ledger, _) => {
+    :add_company(company) => change(folder, (edit ledger, _) => {
       ledger.add_company(company)
       ""
     })
-    :rivals(company, other) => desk.change(desk.open(folder), (edit ledger, now) => {
+    :rivals(company, other) => change(folder, (edit ledger, now) => {
       ledger.declare_rivals(company, other)
       reports.rivalry(ledger, company, other, now)
     })
-    :enroll(analyst, account) => desk.change(desk.open(folder), (edit ledger, _) => {
+    :enroll(analyst, account) => change(folder, (edit ledger, _) => {
       ledger.enroll(analyst, account.uid)
       ""
     })
-    :retire(analyst) => desk.change(desk.open(folder), (edit ledger, now) => {
+    :retire(analyst) => change(folder, (edit ledger, now) => {
       ledger.retire(analyst)
       reports.gaps(ledger, now)
     })
     :disclose(analyst, company, access) => disclose(folder, analyst, company, access.last_seen)
-    :end_access(analyst, company) => desk.change(desk.open(folder), (edit ledger, now) => {
+    :end_access(analyst, company) => change(folder, (edit ledger, now) => {
       ledger.end_access(analyst, company, now)
       ""
     })
@@ -134,7 +134,7 @@ fn run(folder: Path, command: Command) -> Text {
       ""
     }
     :refile(packet, company) => refile(folder, packet, company)
-    :withdraw(packet) => desk.change(desk.open(folder), (edit ledger, _) => {
+    :withdraw(packet) => change(folder, (edit ledger, _) => {
       ledger.withdraw(packet)
       ""
     })
@@ -152,6 +152,11 @@ fn run(folder: Path, command: Command) -> Text {
   }
 }
 
+// Makes one change to the desk in this folder. `action` returns what to print once it's saved.
+fn change<E>(folder: Path, action: fn(edit Ledger, Moment) -> Text fails E) -> Text {
+  desk.change(desk.open(folder), action)
+}
+
 fn disclose(folder: Path, analyst: Name, company: Name, last_seen: time.Date?) -> Text {
   // There's no report until the disclosure has been saved, even if it's a repeat.
   claim if succeeds {
@@ -159,7 +164,7 @@ fn disclose(folder: Path, analyst: Name, company: Name, last_seen: time.Date?) -
       and any entry in saved.history { is_disclosure_of(entry, analyst, company, last_seen) }
   }
 
-  desk.change(desk.open(folder), (edit ledger, now) => {
+  change(folder, (edit ledger, now) => {
     disclosure = ledger.disclose(analyst, company, last_seen, now)
     reports.disclosure(ledger, disclosure, now)
   })
@@ -171,10 +176,10 @@ fn refile(folder: Path, packet: Name, company: Name) -> Text {
     last desk.save(_, saved) returned _ and saved.packets.get(packet)?.company == company
   }
 
-  // The ledger is all that it writes, so no papers change.
+  // All that it writes is what a save does, the ledger and has-ledger, so no papers change.
   claim never uses files except [files.read, desk.open, io.Folder.lock, desk.save]
 
-  desk.change(desk.open(folder), (edit ledger, now) => {
+  change(folder, (edit ledger, now) => {
     ledger.refile(packet, company)
     reports.refiling(ledger, packet, company, now)
   })

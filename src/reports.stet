@@ -16,6 +16,9 @@ fn section(title: Str, rows: [List<Text>]) -> Text {
 
 fn packet_name(entry: Exposure) -> Text { entry.packet else "(outside)" }
 
+// The key to sort by, so that claims come before disclosures and each keep their order.
+fn claims_first(entry: Exposure) -> Bool { entry.is_disclosure() }
+
 fn standing(ledger: Ledger, entry: Exposure, now: Moment) -> Text {
   closed = entry.closed else return if entry.is_disclosure() { "ongoing" } else { "held" }
   end = closed + ledger.period
@@ -33,7 +36,7 @@ pub fn rivalry(ledger: Ledger, first: Name, second: Name, now: Moment) -> Text {
   staffing = Staffing(ledger, now)
   var rows = List<List<Text>>()
   all_affected = staffing.affected_claims(first, second)
-  for affected in all_affected.sorted_by(affected => affected.entry.is_disclosure()) {
+  for affected in all_affected.sorted_by(affected => claims_first(affected.entry)) {
     entry = affected.entry
     effect = if affected.is_conflict { "CONFLICT: also tied to" } else { "barred from" }
     rows.push([
@@ -52,17 +55,12 @@ fn beginning(entry: Exposure) -> Text {
   if entry.is_disclosure() { "since {entry.opened}" } else { "claimed {entry.opened}" }
 }
 
-// The claims come first and then the disclosures, each in the order given.
-fn claims_first(entries: [Exposure]) -> List<Exposure> {
-  entries.sorted_by(entry => entry.is_disclosure())
-}
-
 fn history_row(ledger: Ledger, entry: Exposure, now: Moment) -> List<Text> {
   [packet_name(entry), entry.company, beginning(entry), standing(ledger, entry, now)]
 }
 
 fn history_rows(ledger: Ledger, entries: [Exposure], now: Moment) -> List<List<Text>> {
-  claims_first(entries).map(entry => history_row(ledger, entry, now))
+  entries.sorted_by(claims_first).map(entry => history_row(ledger, entry, now))
 }
 
 // Every claim that the analyst has ever made, and all of her disclosures.
@@ -79,7 +77,8 @@ pub fn disclosure(ledger: Ledger, entry: Exposure, now: Moment) -> Text {
 }
 
 pub fn refiling(ledger: Ledger, packet: Name, company: Name, now: Moment) -> Text {
-  rows = claims_first(clashes.of_refiling(ledger, packet, company))
+  rows = clashes.of_refiling(ledger, packet, company)
+    .sorted_by(claims_first)
     .map(entry => [entry.analyst] + history_row(ledger, entry, now))
   section("Clashes", rows) + gaps(ledger, now)
 }
