@@ -2,6 +2,8 @@
 //
 // With an analyst's name, the request is made straight on the desk's files, which only the officer
 // can open. Without one it goes to the service, which knows the caller by her account.
+import error
+import file_trees { TreeWriter }
 import json
 import net
 import streams { Buffer }
@@ -26,24 +28,39 @@ pub fn ask(folder: Path, analyst: Name?, request: Request) -> Text {
   text
 }
 
-// Makes a request that's answered with papers, and returns a line with their packet's name. The
-// folder is begun first, so that one which can't be made costs her no exposure.
+// Makes a request that's answered with papers, and returns a line with their packet's name.
 pub fn collect(folder: Path, analyst: Name?, request: Request, into: Path) -> Text {
-  direct: (Name, Desk)? = if analyst is some(name) { (name, desk.open(folder)) } else { none }
-  var granted: Name? = none, input = Buffer.new()
-  bundle.create_folder(into, (edit tree) => {
-    if direct is some((name, opened)) {
-      :papers(papers) = counter.answer(opened, name, request) else panic("this request has papers")
-      granted = papers.packet
-      var at: Size = 0
-      bundle.unpack(edit tree, edit input, () => papers.file.next_at(edit at))
-    } else {
-      connection = connect(folder)
-      :papers(packet) = exchange(connection, request, edit input) else fail bundle.Problem.garbled
-      granted = packet
-      bundle.unpack(edit tree, edit input, () => connection.next())
-    }
-  }) catch e {
+  match analyst {
+    some(name) => collect_from_desk(desk.open(folder), name, request, into)
+    none => collect_from_service(folder, request, into)
+  }
+}
+
+fn collect_from_desk(opened: Desk, analyst: Name, request: Request, into: Path) -> Text {
+  deliver(into, (edit tree, edit granted) => {
+    :papers(papers) = counter.answer(opened, analyst, request) else panic("this request has papers")
+    granted = papers.packet
+    var input = Buffer.new(), at: Size = 0
+    bundle.unpack(edit tree, edit input, () => papers.file.next_at(edit at))
+  })
+}
+
+fn collect_from_service(folder: Path, request: Request, into: Path) -> Text {
+  deliver(into, (edit tree, edit granted) => {
+    connection = connect(folder)
+    var input = Buffer.new()
+    :papers(packet) = exchange(connection, request, edit input) else fail bundle.Problem.garbled
+    granted = packet
+    bundle.unpack(edit tree, edit input, () => connection.next())
+  })
+}
+
+// The folder is begun before `receive` asks for the papers, so that one which can't be made costs
+// her no exposure. `receive` names the packet as soon as it's granted, since it may still fail
+// after that.
+fn deliver<E>(into: Path, receive: fn(edit TreeWriter, edit Name?) fails E | error.Error) -> Text {
+  var granted: Name? = none
+  bundle.create_folder(into, (edit tree) => receive(edit tree, edit granted)) catch e {
     if granted is some(packet) {
       Log.line("reviewdesk: {packet} is claimed, but wasn't delivered. Try again with fetch.")
     }
