@@ -14,11 +14,40 @@ import server/scenarios {
 
 const ledger_file = "desk/private/ledger.json"
 
+const no_clashes = "Clashes: none\n"
+const no_gaps = "Work left without anyone: none\n"
+
+// One of each command that opens the desk's files, for a desk from `with_packets`.
+const every_command: List<Text> = [
+  "init --period 1h",
+  "status",
+  "serve",
+  "add-company initech",
+  "rivals acme globex",
+  "enroll eve",
+  "retire cat",
+  "disclose bob globex --ongoing",
+  "end-access bob globex",
+  "add-packet acme-2 acme in/acme",
+  "refile globex-1 acme",
+  "withdraw globex-1",
+  "history --for bob",
+  "return acme-1 --for bob",
+  "finish acme-1 --for bob",
+  "fetch acme-1 --for bob --into out",
+  "claim --for cat --into out",
+]
+
 // Runs a command that has to succeed, and returns what it printed.
 fn ok(command: Str) -> Text {
   outcome = run_command(command)
   expect (outcome.exit_code, outcome.stderr) == (0, "")
   outcome.stdout
+}
+
+fn is_refused(command: Str, words: Str) -> Bool {
+  outcome = run_command(command)
+  outcome.exit_code == 1 and outcome.stdout == "" and outcome.stderr.contains(words)
 }
 
 fn refusal(message: Str) -> CommandResult {
@@ -27,6 +56,40 @@ fn refusal(message: Str) -> CommandResult {
 
 fn failure(message: Str) -> CommandResult {
   CommandResult { exit_code: 3, stderr: "reviewdesk: {message}\n" }
+}
+
+fn empty_status(period: Str) -> Text {
+  """
+    Barred period: {period}
+    Companies: none
+    Analysts: none
+    Packets: none
+    Work left without anyone: none
+
+    """
+}
+
+// Runs the commands at the same time, in many orders, and returns their exit codes, sorted.
+fn race(commands: [Text]) -> List<Int> {
+  simulate(
+    only: [],
+    () => tasks.map_index(commands.size, at => run_command(commands[at]).exit_code),
+  ).sorted()
+}
+
+const max_operations = 200
+
+// Runs the command, and has `meddle` run just before its nth file operation, if it gets that far.
+fn run_with_pause(command: Str, n: Int, meddle: concurrent fn()) -> CommandResult {
+  (outcome, meddled) = sim.pause_at_file_operation(n, 1m, () => run_command(command), _ => meddle())
+  if n == max_operations { expect meddled is none }  // So no operation was left out.
+  outcome
+}
+
+fn start_service() -> HostProcess {
+  service = start_command("serve")
+  expect becomes_true(5s, () => service.stderr().contains("serving analysts"))
+  service
 }
 
 fn with_machine(scene: fn()) {
@@ -53,9 +116,83 @@ fn with_desk(scene: fn()) {
   })
 }
 
+fn with_packets(scene: fn()) {
+  with_desk(() => {
+    _ = ok("add-packet acme-1 acme in/acme")
+    _ = ok("add-packet globex-1 globex in/globex")
+    scene()
+  })
+}
+
+// The desk has this handwritten ledger and no has-ledger, and the day is 2027-01-09.
+fn with_saved_ledger(saved: Str, scene: fn()) {
+  with_machine(() => {
+    day = time.Date { year: 2027, month: 1, day: 9 }
+    wait(day.start_of_day() - Clock.now())
+    _ = ok("init --period 3650d")
+    write_file(ledger_file, saved)
+    scene()
+  })
+}
+
+// A ledger as the program saved it before there were disclosures.
+const older_ledger = [
+  `{"period":315360000,"rivals":{"acme":["globex"],"globex":["acme"],"initech":[]},`,
+  `"analysts":{"ann":{"is_retired":false},"bob":{"is_retired":false},"cy":{"is_retired":true}},`,
+  `"packets":{"globex-0":{"company":"globex","stage":"finished"},`,
+  `"initech-1":{"company":"initech","stage":"finished"},`,
+  `"globex-1":{"company":"globex","stage":{"held":2}},`,
+  `"acme-1":{"company":"acme","stage":"waiting"}},`,
+  `"history":[{"analyst":"cy","packet":"globex-0","company":"globex",`,
+  `"opened":"2010-03-01T09:00:00.000Z","closed":"2010-03-05T18:00:00.000Z"},`,
+  `{"analyst":"bob","packet":"initech-1","company":"initech",`,
+  `"opened":"2026-10-01T09:00:00.000Z","closed":"2026-10-05T18:00:00.000Z"},`,
+  `{"analyst":"ann","packet":"globex-1","company":"globex","opened":"2026-12-01T09:00:00.000Z"}]}`,
+].join("")
+
+fn exists(path: Path) -> Bool { main_host().run_function(() => io.exists(path)) }
+
+fn all_files() -> Map<Text, List<u8>> { main_host().edit_disk(disk => disk.files) }
+
+// Each file below a folder, by its path from there, with its contents.
+fn files_in(folder: Str) -> Map<Text, List<u8>> {
+  var found = Map<Text, List<u8>>()
+  for path, contents in all_files() {
+    if path.strip_prefix("{folder}/") is some(name) { found[name] = contents }
+  }
+
+  found
+}
+
+// Whether any of a company's papers have left the desk, even into an unfinished folder.
+fn has_left_the_desk(company: Str) -> Bool {
+  all_files().any((path, contents) => {
+    not path.starts_with("in/") and not path.starts_with("desk/") and contents.starts_with(company)
+  })
+}
+
+fn make_folder(path: Path, mode: u16, owner: Int = 0) {
+  main_host().run_function(() => {
+    io.make_folders(path)
+    file_details.chmod(path, mode)
+    file_details.chown(path, owner, none)
+  })
+}
+
+fn make_link(target: Str, at: Str) {
+  main_host()
+    .run_function(() => file_details.make_symlink(system.any_path(target), system.any_path(at)))
+}
+
+fn move(from: Path, to: Path) { main_host().run_function(() => io.rename(from, to)) }
+
+fn give(path: Str, owner: u16) {
+  main_host().run_function(() => file_details.chown(system.any_path(path), owner, none))
+}
+
 test "the officer sets up a desk" with scenarios {
   with_desk(() => {
-    expect ok("retire cat") == "Work left without anyone: none\n"
+    expect ok("retire cat") == no_gaps
     expect ok("status") == """
       Barred period: 90 days
       Companies:
@@ -98,17 +235,6 @@ test "a period in m, or one that can't be read, gets the advice to give days" wi
     expect ok("init --period 180d") == ""
     expect ok("status") == empty_status("180 days")
   })
-}
-
-fn empty_status(period: Str) -> Text {
-  """
-    Barred period: {period}
-    Companies: none
-    Analysts: none
-    Packets: none
-    Work left without anyone: none
-
-    """
 }
 
 test "a desk can still have a period of six minutes" with scenarios {
@@ -252,27 +378,6 @@ test "two packets of one name can't mix up their companies and papers" with scen
   )
 }
 
-// Runs the command, and has `meddle` run just before its nth file operation, if it gets that far.
-fn run_with_pause(command: Str, n: Int, meddle: concurrent fn()) -> CommandResult {
-  (outcome, meddled) = sim.pause_at_file_operation(n, 1m, () => run_command(command), _ => meddle())
-  if n == max_operations { expect meddled is none }  // So no operation was left out.
-  outcome
-}
-
-const max_operations = 200
-
-fn move(from: Path, to: Path) { main_host().run_function(() => io.rename(from, to)) }
-
-// Each file below a folder, by its path from there, with its contents.
-fn files_in(folder: Str) -> Map<Text, List<u8>> {
-  var found = Map<Text, List<u8>>()
-  for path, contents in main_host().edit_disk(disk => disk.files) {
-    if path.strip_prefix("{folder}/") is some(name) { found[name] = contents }
-  }
-
-  found
-}
-
 test "whenever papers are moved, the analyst gets all that the folder held, or there's no packet"
     with scenarios {
   with_desk(() => {
@@ -292,19 +397,6 @@ test "whenever papers are moved, the analyst gets all that the folder held, or t
     _ = ok("claim acme-1 --for bob --into out")
     expect files_in("out") == before or files_in("out") == files_in("in/acme")
   })
-}
-
-fn with_packets(scene: fn()) {
-  with_desk(() => {
-    _ = ok("add-packet acme-1 acme in/acme")
-    _ = ok("add-packet globex-1 globex in/globex")
-    scene()
-  })
-}
-
-fn is_refused(command: Str, words: Str) -> Bool {
-  outcome = run_command(command)
-  outcome.exit_code == 1 and outcome.stdout == "" and outcome.stderr.contains(words)
 }
 
 test "an analyst gets her papers, and a rival's only a period after she returns them"
@@ -391,8 +483,8 @@ test "a new rivalry's report, and every other, counts a claim until its period e
 
     wait(1m)
     expect ok("rivals acme globex")
-      == "acme and globex are rivals.\nAffected claims: none\nWork left without anyone: none\n"
-    expect ok("status").ends_with("Work left without anyone: none\n")
+      == "acme and globex are rivals.\nAffected claims: none\n" + no_gaps
+    expect ok("status").ends_with(no_gaps)
     expect ok("history --for ann").count("bar ended") == 2
     expect ok("claim --for ann --into c") == "globex-2\n"
   })
@@ -445,21 +537,12 @@ test "a desk that has lost its ledger says so, and isn't started afresh" with sc
   })
 }
 
-// Whether any of a company's papers have left the desk, even into an unfinished folder.
-fn has_left_the_desk(company: Str) -> Bool {
-  main_host().edit_disk(disk => disk.files.any((path, contents) => {
-    not path.starts_with("in/") and not path.starts_with("desk/") and contents.starts_with(company)
-  }))
-}
-
 // An officer who finds the desk broken may well run her whole setup again.
 test "whatever file is lost or cut short, setting up again lifts no bar and replaces no papers"
     with scenarios {
   with_packets(() => {
     _ = ok("claim acme-1 --for bob --into first")
-    files =
-      main_host().edit_disk(disk => disk.files.keys().filter(path => path.starts_with("desk/")))
-    file = each(files)
+    file = each(all_files().keys().filter(path => path.starts_with("desk/")))
     whole = read_file_bytes(file) else panic("it was listed")
     match each(none, 0, whole.size / 2, max(whole.size - 1, 0)) {
       none => remove_file(file)
@@ -507,14 +590,6 @@ test "whatever fails in a return, the bar stays" with scenarios {
   })
 }
 
-// Runs the commands at the same time, in many orders, and returns their exit codes, sorted.
-fn race(commands: [Text]) -> List<Int> {
-  simulate(
-    only: [],
-    () => tasks.map_index(commands.size, at => run_command(commands[at]).exit_code),
-  ).sorted()
-}
-
 test "an analyst at two terminals gets only one of two rivals" with scenarios {
   with_packets(() => {
     expect race(["claim acme-1 --for bob --into a", "claim globex-1 --for bob --into b"]) == [0, 1]
@@ -545,23 +620,10 @@ test "even root can't use a desk that another account owns" with scenarios {
   with_packets(() => {
     _ = ok("claim acme-1 --for bob --into first")
     saved = read_file(ledger_file)
-    folder: Path = if each(false, true) { "desk" } else { "desk/private" }
-    main_host().run_function(() => file_details.chown(folder, 1001, none))
-    for command in [
-      "init --period 1h",
-      "status",
-      "serve",
-      "enroll eve",
-      "disclose bob globex --ongoing",
-      "end-access bob globex",
-      "add-packet acme-2 acme in/acme",
-      "refile globex-1 acme",
-      "history --for bob",
-      "return acme-1 --for bob",
-      "fetch acme-1 --for bob --into out",
-      "claim --for cat --into out",
-    ] {
-      expect run_command(command) == failure("only the owner of {folder.display()} can do that")
+    folder = each("desk", "desk/private")
+    give(folder, 1001)
+    for command in every_command {
+      expect run_command(command) == failure("only the owner of {folder} can do that")
     }
 
     expect read_file(ledger_file) == saved and read_file("out/terms") is none
@@ -589,16 +651,6 @@ test "a desk isn't used if others could write its folder, or get into its privat
     }
   })
 }
-
-fn make_folder(path: Path, mode: u16, owner: Int = 0) {
-  main_host().run_function(() => {
-    io.make_folders(path)
-    file_details.chmod(path, mode)
-    file_details.chown(path, owner, none)
-  })
-}
-
-fn exists(path: Path) -> Bool { main_host().run_function(() => io.exists(path)) }
 
 // The simulated machine's current folder is /here.
 fn too_open(folder: Str, mode: Str) -> CommandResult {
@@ -657,15 +709,6 @@ fn Route.lay(edit self, steps: [Step]) -> Text {
   path
 }
 
-fn make_link(target: Str, at: Str) {
-  main_host()
-    .run_function(() => file_details.make_symlink(system.any_path(target), system.any_path(at)))
-}
-
-fn give(path: Str, owner: u16) {
-  main_host().run_function(() => file_details.chown(system.any_path(path), owner, none))
-}
-
 // Linux follows at most 40 links in a path.
 type FewSteps = List<Step> where count_steps(it) <= 12
 
@@ -718,32 +761,12 @@ test "no command uses a desk whose way has been opened up, and it keeps its hist
   with_packets(() => {
     _ = ok("claim acme-1 --for bob --into first")
     status = ok("status")
-    files = main_host().edit_disk(disk => disk.files)
+    files = all_files()
 
     make_folder("/here", 0o777)
-    for command in [
-      "init --period 1h",
-      "status",
-      "serve",
-      "add-company initech",
-      "rivals acme globex",
-      "enroll eve",
-      "retire cat",
-      "disclose bob globex --ongoing",
-      "end-access bob globex",
-      "add-packet acme-2 acme in/acme",
-      "refile globex-1 acme",
-      "withdraw globex-1",
-      "history --for bob",
-      "return acme-1 --for bob",
-      "finish acme-1 --for bob",
-      "fetch acme-1 --for bob --into out",
-      "claim --for cat --into out",
-    ] {
-      expect run_command(command) == too_open("/here", "777")
-    }
+    for command in every_command { expect run_command(command) == too_open("/here", "777") }
 
-    expect main_host().edit_disk(disk => disk.files) == files and not exists("out")
+    expect all_files() == files and not exists("out")
     make_folder("/here", 0o755)
     expect ok("status") == status
   })
@@ -756,14 +779,14 @@ test "a command fails if the way is opened up while it waits for its turn" with 
       ("desk/private/", "init --period 1h"),
       ("desk/private/papers/", "add-packet acme-2 acme in/acme"),
     )
-    files = main_host().edit_disk(disk => disk.files)
+    files = all_files()
     lock = main_host().run_function(() => io.lock(system.any_path(busy)))
     waiting = start_command(command)
     wait(5s)
     make_folder("/here", 0o777)
     _ = take lock
     expect waiting.wait_for_exit(1m) == 3 and waiting.stderr().contains("/here has mode 777")
-    expect main_host().edit_disk(disk => disk.files) == files
+    expect all_files() == files
   })
 }
 
@@ -788,7 +811,7 @@ test "a link among the desk's files can't lead out of it" with scenarios {
   with_packets(() => {
     place = each("desk/private", ledger_file, "desk/private/papers")
     make_folder("open", 0o777)
-    main_host().run_function(() => io.rename(system.any_path(place), "open/moved"))
+    move(system.any_path(place), "open/moved")
     make_link("/here/open/moved", place)
     expect run_command("claim --for bob --into out").exit_code == 3
     expect not exists("out")
@@ -808,12 +831,6 @@ test "a link among the desk's files is followed within it, and stays a link" wit
     link = main_host().run_function(() => io.stat_no_follow(system.any_path(place)))
     expect link?.kind == :link
   })
-}
-
-fn start_service() -> HostProcess {
-  service = start_command("serve")
-  expect becomes_true(5s, () => service.stderr().contains("serving analysts"))
-  service
 }
 
 test "the service knows an analyst by her account" with scenarios {
@@ -1141,40 +1158,15 @@ test "an ongoing disclosure bars rivals until a period after her access ends" wi
   })
 }
 
-// A ledger as the program saved it before there were disclosures.
-const older_ledger = [
-  `{"period":315360000,"rivals":{"acme":["globex"],"globex":["acme"],"initech":[]},`,
-  `"analysts":{"ann":{"is_retired":false},"bob":{"is_retired":false},"cy":{"is_retired":true}},`,
-  `"packets":{"globex-0":{"company":"globex","stage":"finished"},`,
-  `"initech-1":{"company":"initech","stage":"finished"},`,
-  `"globex-1":{"company":"globex","stage":{"held":2}},`,
-  `"acme-1":{"company":"acme","stage":"waiting"}},`,
-  `"history":[{"analyst":"cy","packet":"globex-0","company":"globex",`,
-  `"opened":"2010-03-01T09:00:00.000Z","closed":"2010-03-05T18:00:00.000Z"},`,
-  `{"analyst":"bob","packet":"initech-1","company":"initech",`,
-  `"opened":"2026-10-01T09:00:00.000Z","closed":"2026-10-05T18:00:00.000Z"},`,
-  `{"analyst":"ann","packet":"globex-1","company":"globex","opened":"2026-12-01T09:00:00.000Z"}]}`,
-].join("")
-
-fn with_older_desk(saved: Str, scene: fn()) {
-  with_machine(() => {
-    day = time.Date { year: 2027, month: 1, day: 9 }
-    wait(day.start_of_day() - Clock.now())
-    _ = ok("init --period 3650d")
-    write_file(ledger_file, saved)
-    scene()
-  })
-}
-
 test "a desk with no disclosures is saved just as it was before" with scenarios {
-  with_older_desk(older_ledger, () => {
+  with_saved_ledger(older_ledger, () => {
     _ = ok("rivals acme globex")
     expect read_file(ledger_file) == older_ledger
   })
 }
 
 test "the officer records disclosures on an older desk" with scenarios {
-  with_older_desk(older_ledger, () => {
+  with_saved_ledger(older_ledger, () => {
     expect ok("disclose ann acme --last-seen 2026-11-30") == """
       Disclosed for ann: acme, bars rivals until 2036-11-28T00:00:00.000Z
       Clashes:
@@ -1261,7 +1253,7 @@ fn check_loss_is_noticed() {
 }
 
 test "whichever command first changes a desk, the loss of its ledger is noticed" with scenarios {
-  with_older_desk(older_ledger, () => {
+  with_saved_ledger(older_ledger, () => {
     _ = ok(
       each(
         "add-company hooli",
@@ -1377,11 +1369,8 @@ const ledger_before_refiling = [
   `{"analyst":"bob","company":"acme","opened":"2026-12-02T09:00:00.000Z"}]}`,
 ].join("")
 
-const no_clashes = "Clashes: none\n"
-const no_gaps = "Work left without anyone: none\n"
-
 test "the officer refiles a packet on an older desk" with scenarios {
-  with_older_desk(ledger_before_refiling, () => {
+  with_saved_ledger(ledger_before_refiling, () => {
     write_file("papers/terms", "terms\n")
     expect ok("add-packet deal-1 acme papers") == ""
     expect ok("add-packet deal-2 initech papers") == ""
@@ -1425,7 +1414,7 @@ const ledger_with_hidden_breach = [
 ].join("")
 
 test "a refiling lists the clashes that it uncovers, and so does a repeat" with scenarios {
-  with_older_desk(ledger_with_hidden_breach, () => {
+  with_saved_ledger(ledger_with_hidden_breach, () => {
     report = """
       Clashes:
         ann  i2         initech  claimed 2026-12-01T09:00:00.000Z  bars rivals until 2036-12-02T18:00:00.000Z
@@ -1555,7 +1544,7 @@ fn ledger_with_two_claims(others: [Text], has_returned: Bool) -> Text {
 }
 
 test "two held packets that have one replacement between them are stuck" with scenarios {
-  with_older_desk(ledger_with_two_claims(["bob"], has_returned: false), () => {
+  with_saved_ledger(ledger_with_two_claims(["bob"], has_returned: false), () => {
     conflicts = """
       acme and globex are rivals.
       Affected claims:
@@ -1578,7 +1567,7 @@ test "two held packets that have one replacement between them are stuck" with sc
 }
 
 test "a waiting packet isn't stuck over a rival that's still held" with scenarios {
-  with_older_desk(ledger_with_two_claims(["bob"], has_returned: true), () => {
+  with_saved_ledger(ledger_with_two_claims(["bob"], has_returned: true), () => {
     expect ok("rivals acme globex") == """
       acme and globex are rivals.
       Affected claims:
@@ -1607,7 +1596,7 @@ const ledger_with_one_untouched = [
 ].join("")
 
 test "the officer retires a packet's last reviewer, and then withdraws the packet" with scenarios {
-  with_older_desk(ledger_with_one_untouched, () => {
+  with_saved_ledger(ledger_with_one_untouched, () => {
     expect run_command("claim acme-1 --for bob --into out")
       == refusal("bob is the last eligible reviewer for globex-1")
     expect ok("retire bob") == "Work left without anyone:\n  globex-1  nobody is eligible\n"
