@@ -17,7 +17,7 @@ const ledger_file = "desk/private/ledger.json"
 const no_clashes = "Clashes: none\n"
 const no_gaps = "Work left without anyone: none\n"
 
-// One of each command that opens the desk's files, for a desk from `with_packets`.
+// One of each command that opens the desk's files, with the names from `with_packets`.
 const every_command: List<Text> = [
   "init --period 1h",
   "status",
@@ -283,36 +283,6 @@ test "a period is kept as the officer meant it, or is refused if she could mean 
   })
 }
 
-fn lost_ledger() -> CommandResult {
-  failure("{ledger_file} is damaged: it's missing, though the desk has been used")
-}
-
-test "a desk that has lost a disclosure isn't started afresh, though it has no papers"
-    with scenarios {
-  with_desk(() => {
-    _ = ok("disclose bob acme --ongoing")
-    saved = read_file(ledger_file) else panic("it was saved")
-    remove_file(ledger_file)
-    for command in ["status", "init --period 90d", "serve", "add-packet acme-1 acme in/acme"] {
-      expect run_command(command) == lost_ledger()
-    }
-
-    expect read_file(ledger_file) is none
-    write_file(ledger_file, saved)
-    expect ok("status").contains("bob  acme  ongoing")
-  })
-}
-
-test "a damaged or missing ledger isn't taken for an empty one" with scenarios {
-  with_desk(() => {
-    write_file(ledger_file, "")
-    expect run_command("add-company initech").exit_code == 3
-    expect read_file(ledger_file) == ""
-    remove_file(ledger_file)
-    expect run_command("add-company initech") == lost_ledger()
-  })
-}
-
 test "a desk is created whole or not at all" with scenarios {
   with_machine(() => check_all_or_nothing("init --period 90d", reads: ["status"]))
 }
@@ -524,48 +494,6 @@ test "a folder that can't be made, or papers that are missing, cost no exposure"
     remove_file("desk/private/papers/acme-1")
     expect run_command("claim acme-1 --for bob --into out").exit_code == 3
     expect ok("history --for bob") == "Claims by bob: none\n"
-  })
-}
-
-test "a desk that has lost its ledger says so, and isn't started afresh" with scenarios {
-  with_packets(() => {
-    _ = ok("claim acme-1 --for bob --into first")
-    remove_file(ledger_file)
-    expect run_command(each("init --period 90d", "status", "enroll eve"))
-      == failure("{ledger_file} is damaged: it's missing, though the desk has papers")
-    expect read_file(ledger_file) is none
-  })
-}
-
-// An officer who finds the desk broken may well run her whole setup again.
-test "whatever file is lost or cut short, setting up again lifts no bar and replaces no papers"
-    with scenarios {
-  with_packets(() => {
-    _ = ok("claim acme-1 --for bob --into first")
-    file = each(all_files().keys().filter(path => path.starts_with("desk/")))
-    whole = read_file_bytes(file) else panic("it was listed")
-    match each(none, 0, whole.size / 2, max(whole.size - 1, 0)) {
-      none => remove_file(file)
-      some(size) => write_file(file, whole[..size])
-    }
-
-    write_file("in/acme/terms", "a later draft")
-    for command in [
-      "init --period 90d",
-      "add-company acme",
-      "add-company globex",
-      "rivals acme globex",
-      "enroll bob",
-      "enroll cat",
-      "add-packet acme-1 acme in/acme",
-      "add-packet globex-1 globex in/globex",
-      "claim globex-1 --for bob --into second",
-    ] {
-      _ = run_command(command)
-    }
-
-    expect not has_left_the_desk("globex")
-    expect not (read_file("desk/private/papers/acme-1") else "").contains("a later draft")
   })
 }
 
@@ -1240,60 +1168,6 @@ test "the officer records disclosures on an older desk" with scenarios {
   })
 }
 
-// Loses the ledger, alone or with its folder. Nothing may then take the desk for a new one.
-fn check_loss_is_noticed() {
-  lost: Path = if each(false, true) { "desk/private" } else { "desk/private/ledger.json" }
-  main_host().run_function(() => io.remove_tree(lost))
-  for command in ["status", "init --period 90d", "enroll eve", "history --for bob", "serve"] {
-    outcome = run_command(command)
-    expect outcome.exit_code == 3 and outcome.stderr.contains("{ledger_file} is damaged")
-  }
-
-  expect not exists(lost)
-}
-
-test "whichever command first changes a desk, the loss of its ledger is noticed" with scenarios {
-  with_saved_ledger(older_ledger, () => {
-    _ = ok(
-      each(
-        "add-company hooli",
-        "rivals acme initech",
-        "enroll dan",
-        "retire bob",
-        "disclose bob acme --ongoing",
-        "add-packet acme-2 acme in/acme",
-        "refile acme-1 initech",
-        "withdraw acme-1",
-        "return globex-1 --for ann",
-        "finish globex-1 --for ann",
-      )
-    )
-    check_loss_is_noticed()
-  })
-}
-
-test "whatever fails in a desk's first change, if that's kept, its loss is noticed" with scenarios {
-  set_time_limit(120s)
-  with_machine(() => {
-    _ = ok("init --period 90d")
-    _ = simulate(() => run_command("enroll ann"))
-    if each(false, true) { _ = ok("enroll bob") }
-    power_loss()
-    if ok("status") != empty_status("90 days") { check_loss_is_noticed() }
-  })
-}
-
-test "a report or a refusal doesn't count as a change to a new desk" with scenarios {
-  with_machine(() => {
-    _ = ok("init --period 90d")
-    _ = ok("status")
-    expect is_refused("retire ann", "no analyst")
-    remove_file(ledger_file)
-    expect run_command("status") == failure("there is no desk at desk")
-    _ = ok("init --period 90d")
-  })
-}
-
 fn either_access() -> Text { each("--ongoing", "--last-seen {today()}") }
 
 test "a disclosure is recorded whole or not at all" with scenarios {
@@ -1625,10 +1499,129 @@ test "the officer retires a packet's last reviewer, and then withdraws the packe
   })
 }
 
+fn lost_ledger(though: Str) -> CommandResult {
+  failure("{ledger_file} is damaged: it's missing, though the desk {though}")
+}
+
+test "a desk that has lost its ledger says so and isn't started afresh, with or without papers"
+    with scenarios {
+  with_desk(() => {
+    _ = ok("disclose bob acme --ongoing")
+    has_papers = each(false, true)
+    if has_papers {
+      _ = ok("add-packet acme-1 acme in/acme")
+      _ = ok("claim acme-1 --for bob --into first")
+    }
+
+    saved = read_file(ledger_file) else panic("it was saved")
+    remove_file(ledger_file)
+    damaged = lost_ledger(though: if has_papers { "has papers" } else { "has been used" })
+    for command in every_command { expect run_command(command) == damaged }
+
+    expect read_file(ledger_file) is none
+    write_file(ledger_file, saved)
+    expect ok("status").contains("bob  acme  ongoing")
+  })
+}
+
+test "an empty file isn't taken for an empty ledger" with scenarios {
+  with_desk(() => {
+    write_file(ledger_file, "")
+    expect run_command("add-company initech").exit_code == 3
+    expect read_file(ledger_file) == ""
+  })
+}
+
 test "init doesn't start afresh in a folder that has only a desk's mark" with scenarios {
   with_machine(() => {
     write_file("desk/has-ledger", "")
-    expect run_command("init --period 90d") == lost_ledger()
+    expect run_command("init --period 90d") == lost_ledger(though: "has been used")
     expect not exists("desk/private")
+  })
+}
+
+// Loses the ledger, alone or with its folder. Nothing may then take the desk for a new one.
+fn check_loss_is_noticed() {
+  lost: Path = if each(false, true) { "desk/private" } else { "desk/private/ledger.json" }
+  main_host().run_function(() => io.remove_tree(lost))
+  for command in ["status", "init --period 90d", "enroll eve", "history --for bob", "serve"] {
+    outcome = run_command(command)
+    expect outcome.exit_code == 3 and outcome.stderr.contains("{ledger_file} is damaged")
+  }
+
+  expect not exists(lost)
+}
+
+test "whichever command first changes a desk, the loss of its ledger is noticed" with scenarios {
+  with_saved_ledger(older_ledger, () => {
+    _ = ok(
+      each(
+        "add-company hooli",
+        "rivals acme initech",
+        "enroll dan",
+        "retire bob",
+        "disclose bob acme --ongoing",
+        "add-packet acme-2 acme in/acme",
+        "refile acme-1 initech",
+        "withdraw acme-1",
+        "return globex-1 --for ann",
+        "finish globex-1 --for ann",
+      )
+    )
+    check_loss_is_noticed()
+  })
+}
+
+test "whatever fails in a desk's first change, if that's kept, its loss is noticed" with scenarios {
+  set_time_limit(120s)
+  with_machine(() => {
+    _ = ok("init --period 90d")
+    _ = simulate(() => run_command("enroll ann"))
+    if each(false, true) { _ = ok("enroll bob") }
+    power_loss()
+    if ok("status") != empty_status("90 days") { check_loss_is_noticed() }
+  })
+}
+
+test "a report or a refusal doesn't count as a change to a new desk" with scenarios {
+  with_machine(() => {
+    _ = ok("init --period 90d")
+    _ = ok("status")
+    expect is_refused("retire ann", "no analyst")
+    remove_file(ledger_file)
+    expect run_command("status") == failure("there is no desk at desk")
+    _ = ok("init --period 90d")
+  })
+}
+
+// An officer who finds the desk broken may well run her whole setup again.
+test "whatever file is lost or cut short, setting up again lifts no bar and replaces no papers"
+    with scenarios {
+  with_packets(() => {
+    _ = ok("claim acme-1 --for bob --into first")
+    file = each(all_files().keys().filter(path => path.starts_with("desk/")))
+    whole = read_file_bytes(file) else panic("it was listed")
+    match each(none, 0, whole.size / 2, max(whole.size - 1, 0)) {
+      none => remove_file(file)
+      some(size) => write_file(file, whole[..size])
+    }
+
+    write_file("in/acme/terms", "a later draft")
+    for command in [
+      "init --period 90d",
+      "add-company acme",
+      "add-company globex",
+      "rivals acme globex",
+      "enroll bob",
+      "enroll cat",
+      "add-packet acme-1 acme in/acme",
+      "add-packet globex-1 globex in/globex",
+      "claim globex-1 --for bob --into second",
+    ] {
+      _ = run_command(command)
+    }
+
+    expect not has_left_the_desk("globex")
+    expect not (read_file("desk/private/papers/acme-1") else "").contains("a later draft")
   })
 }
