@@ -1,40 +1,23 @@
 import json
-import ./clashes
-
-const day = 24h
-
-// Acme and Globex are rivals, and so are Globex and Initech. Each has one packet.
-fn firm(analysts: [Name]) -> Ledger {
-  var ledger = Ledger.new(90 * day)
-  companies: List<Name> = ["acme", "globex", "initech"]
-  for company in companies {
-    ledger.add_company(company)
-    ledger.add_packet("{company}-1", company)
-  }
-
-  ledger.declare_rivals("acme", "globex")
-  ledger.declare_rivals("globex", "initech")
-  for analyst in analysts { ledger.enroll(analyst, none) }
-  ledger
-}
+import ./firms { date_of, on_day, rival_chain }
 
 test "a rivalry goes both ways, but doesn't spread to a rival's rivals" {
-  ledger = firm([])
+  ledger = rival_chain([])
   expect ledger.are_rivals("acme", "globex") and ledger.are_rivals("globex", "acme")
   expect not ledger.are_rivals("acme", "initech")
 }
 
 test "a misspelled company is refused" {
-  var ledger = firm([])
+  var ledger = rival_chain([])
   expect ledger.declare_rivals("acme", "globx") fails Refusal.unknown_company("globx")
   expect ledger.declare_rivals("acm", "globex") fails Refusal.unknown_company("acm")
   expect ledger.add_packet("x", "globx") fails Refusal.unknown_company("globx")
   expect ledger.declare_rivals("acme", "acme") fails Refusal.own_rival("acme")
-  expect ledger == firm([])
+  expect ledger == rival_chain([])
 }
 
 test "a name or an account can't be used twice" {
-  var ledger = firm([])
+  var ledger = rival_chain([])
   ledger.enroll("ann", 1001)
   expect ledger.add_company("acme") fails Refusal.company_exists("acme")
   expect ledger.add_packet("acme-1", "globex") fails Refusal.packet_exists("acme-1")
@@ -44,15 +27,13 @@ test "a name or an account can't be used twice" {
 }
 
 test "a saved ledger with a one-sided rivalry isn't read" {
-  saved = json.encode(firm(["ann"]))
-  expect json.decode_saved<Ledger>(saved) == firm(["ann"])
+  saved = json.encode(rival_chain(["ann"]))
+  expect json.decode_saved<Ledger>(saved) == rival_chain(["ann"])
   expect json.try_decode<Ledger>(saved.replace(`"acme":["globex"]`, `"acme":[]`)) is none
 }
 
-fn on_day(days: Int) -> Moment { Moment.epoch() + day * days }
-
 test "holding a packet bars its company's rivals, however long it's held" {
-  var ledger = firm(["ann", "bob", "cat"])
+  var ledger = rival_chain(["ann", "bob", "cat"])
   ledger.claim_packet("ann", "acme-1", on_day(0))
   expect ledger.claim_packet("ann", "globex-1", on_day(each(0, 90, 5000))) fails Refusal.barred(
     "ann",
@@ -64,7 +45,7 @@ test "holding a packet bars its company's rivals, however long it's held" {
 }
 
 test "the bar lasts for exactly one period after a packet is returned or finished" {
-  var ledger = firm(["ann", "bob", "cat"])
+  var ledger = rival_chain(["ann", "bob", "cat"])
   ledger.claim_packet("ann", "acme-1", on_day(0))
   ledger.close_claim("ann", "acme-1", each(Outcome.all), on_day(10))
   expect ledger.claim_packet("ann", "globex-1", on_day(100) - 1us) fails Refusal.barred(
@@ -78,7 +59,7 @@ test "the bar lasts for exactly one period after a packet is returned or finishe
 }
 
 test "a clock that's set back doesn't start the period before the claim" {
-  var ledger = firm(["ann", "bob", "cat"])
+  var ledger = rival_chain(["ann", "bob", "cat"])
   ledger.claim_packet("ann", "acme-1", on_day(500))
   ledger.close_claim("ann", "acme-1", :returned, on_day(0))
   expect ledger.claim_packet("ann", "globex-1", on_day(each(0, 100, 589))) fails Refusal.barred(
@@ -90,7 +71,7 @@ test "a clock that's set back doesn't start the period before the claim" {
 }
 
 test "a packet has one holder, and waits again only if it's returned" {
-  var ledger = firm(["ann", "bob", "cat"])
+  var ledger = rival_chain(["ann", "bob", "cat"])
   now = on_day(0)
   ledger.claim_packet("ann", "acme-1", now)
   expect ledger.claim_packet("bob", "acme-1", now) fails Refusal.not_waiting("acme-1")
@@ -106,7 +87,7 @@ test "a packet has one holder, and waits again only if it's returned" {
 }
 
 test "a new rivalry stops someone tied to both from reading or finishing, but not from returning" {
-  var ledger = firm(["ann", "bob", "cat"])
+  var ledger = rival_chain(["ann", "bob", "cat"])
   now = on_day(0)
   ledger.claim_packet("ann", "acme-1", now)
   ledger.claim_packet("ann", "initech-1", now)
@@ -118,7 +99,7 @@ test "a new rivalry stops someone tied to both from reading or finishing, but no
 }
 
 test "a waiting packet keeps its last eligible reviewer" {
-  var ledger = firm(["ann", "bob"])
+  var ledger = rival_chain(["ann", "bob"])
   now = on_day(0)
   ledger.claim_packet("ann", "acme-1", now)
   expect ledger.claim_packet("bob", "initech-1", now) fails Refusal.last_reviewer("bob", "globex-1")
@@ -127,7 +108,7 @@ test "a waiting packet keeps its last eligible reviewer" {
 }
 
 test "one analyst can take neither of two rival packets, until one is withdrawn" {
-  var ledger = firm(["ann"])
+  var ledger = rival_chain(["ann"])
   now = on_day(0)
   expect ledger.claim_packet("ann", "acme-1", now) fails Refusal.last_reviewer("ann", "globex-1")
   expect ledger.claim_packet("ann", "globex-1", now) fails Refusal.last_reviewer("ann", "acme-1")
@@ -137,7 +118,7 @@ test "one analyst can take neither of two rival packets, until one is withdrawn"
 }
 
 test "a packet that already has nobody doesn't hold up other claims" {
-  var ledger = firm(["ann"])
+  var ledger = rival_chain(["ann"])
   ledger.withdraw("globex-1")
   ledger.claim_packet("ann", "acme-1", on_day(0))
   ledger.add_packet("globex-2", "globex")
@@ -145,7 +126,7 @@ test "a packet that already has nobody doesn't hold up other claims" {
 }
 
 test "a retired analyst doesn't count as a reviewer, and comes back with her history" {
-  var ledger = firm(["ann", "bob"])
+  var ledger = rival_chain(["ann", "bob"])
   now = on_day(0)
   ledger.claim_packet("ann", "globex-1", now)
   expect ledger.retire("ann") fails Refusal.still_holding("ann", "globex-1")
@@ -165,7 +146,7 @@ test "a retired analyst doesn't count as a reviewer, and comes back with her his
 }
 
 test "an analyst can be given an account later, but never another" {
-  var ledger = firm(["ann"])
+  var ledger = rival_chain(["ann"])
   ledger.enroll("ann", 1001)
   expect ledger.enroll("ann", 1001) fails Refusal.analyst_exists("ann")
   ledger.retire("ann")
@@ -176,7 +157,7 @@ test "an analyst can be given an account later, but never another" {
 }
 
 test "a refusal names the bar that ends last" {
-  var ledger = firm(["ann", "bob"])
+  var ledger = rival_chain(["ann", "bob"])
   ledger.claim_packet("ann", "acme-1", on_day(0))
   ledger.claim_packet("ann", "initech-1", on_day(1))
   ledger.close_claim("ann", "initech-1", :finished, on_day(2))
@@ -195,10 +176,8 @@ test "a refusal names the bar that ends last" {
   )
 }
 
-fn date_of(days: Int) -> time.Date { time.date(on_day(days)) }
-
 test "a dated disclosure bars rivals until exactly one period after its day's end" {
-  var ledger = firm(["ann", "bob", "cat"])
+  var ledger = rival_chain(["ann", "bob", "cat"])
   disclosure = ledger.disclose("ann", "acme", date_of(10), on_day(each(10, 20)) + 5h)
   expect disclosure.opened == on_day(10)
   expect ledger.claim_packet("ann", "globex-1", on_day(101) - 1us) fails Refusal.barred_outside(
@@ -211,7 +190,7 @@ test "a dated disclosure bars rivals until exactly one period after its day's en
 }
 
 test "an ongoing disclosure bars rivals like a held packet, and a dated one doesn't end it" {
-  var ledger = firm(["ann", "bob", "cat"])
+  var ledger = rival_chain(["ann", "bob", "cat"])
   _ = ledger.disclose("ann", "acme", none, on_day(0))
   _ = ledger.disclose("ann", "acme", date_of(1), on_day(1))
   expect ledger.claim_packet("ann", "globex-1", on_day(each(1, 5000))) fails Refusal.barred_outside(
@@ -224,17 +203,17 @@ test "an ongoing disclosure bars rivals like a held packet, and a dated one does
 }
 
 test "a disclosure needs a known analyst and company, and a day that has begun" {
-  var ledger = firm(["ann"])
+  var ledger = rival_chain(["ann"])
   now = on_day(10) - 1us
   expect ledger.disclose("eve", "acme", none, now) fails Refusal.unknown_analyst("eve")
   expect ledger.disclose("ann", "acm", none, now) fails Refusal.unknown_company("acm")
   expect ledger.disclose("ann", "acme", date_of(10), now) fails Refusal.future_day(date_of(10))
-  expect ledger == firm(["ann"])
+  expect ledger == rival_chain(["ann"])
   _ = ledger.disclose("ann", "acme", date_of(10), on_day(10))
 }
 
 test "a repeated disclosure adds nothing, and an earlier date shortens nothing" {
-  var ledger = firm(["ann", "bob", "cat"])
+  var ledger = rival_chain(["ann", "bob", "cat"])
   last_seen = each(none, date_of(10))
   first = ledger.disclose("ann", "acme", last_seen, on_day(20))
   expect ledger.disclose("ann", "acme", last_seen, on_day(30)) == first
@@ -248,7 +227,7 @@ test "a repeated disclosure adds nothing, and an earlier date shortens nothing" 
 }
 
 test "a disclosure is recorded for someone who is barred, retired or a last reviewer" {
-  var ledger = firm(["ann", "bob", "cat"])
+  var ledger = rival_chain(["ann", "bob", "cat"])
   now = on_day(0)
   ledger.retire("cat")
   ledger.claim_packet("ann", "globex-1", now)
@@ -258,14 +237,14 @@ test "a disclosure is recorded for someone who is barred, retired or a last revi
 }
 
 test "a disclosure gives no right to papers, and doesn't keep her from retiring" {
-  var ledger = firm(["ann"])
+  var ledger = rival_chain(["ann"])
   _ = ledger.disclose("ann", "acme", none, on_day(0))
   expect ledger.check_may_read("ann", "acme-1", on_day(0)) fails Refusal.not_holder("ann", "acme-1")
   ledger.retire("ann")
 }
 
 test "a disclosure stops her reading or finishing a rival's packet, but not returning it" {
-  var ledger = firm(["ann", "bob", "cat"])
+  var ledger = rival_chain(["ann", "bob", "cat"])
   now = on_day(0)
   ledger.claim_packet("ann", "globex-1", now)
   _ = ledger.disclose("ann", "acme", none, now)
@@ -276,7 +255,7 @@ test "a disclosure stops her reading or finishing a rival's packet, but not retu
 }
 
 test "a refusal names a disclosure only if its bar ends last" {
-  var ledger = firm(["ann", "bob"])
+  var ledger = rival_chain(["ann", "bob"])
   ledger.claim_packet("ann", "acme-1", on_day(0))
   ledger.close_claim("ann", "acme-1", :finished, on_day(10) + 1h)
   _ = ledger.disclose("ann", "initech", date_of(9), on_day(20))
@@ -296,49 +275,20 @@ test "a refusal names a disclosure only if its bar ends last" {
 }
 
 test "a disclosure of any day reads back as it was saved" (last_seen: time.Date?) {
-  var ledger = firm(["ann"])
+  var ledger = rival_chain(["ann"])
   _ = ledger.disclose("ann", "acme", last_seen, last_seen?.start_of_day() else on_day(0))
   expect json.decode_saved<Ledger>(json.encode(ledger)) == ledger
 }
 
 test "a saved disclosure isn't read if its company is unknown, or its times aren't its day's" {
-  var ledger = firm(["ann"])
+  var ledger = rival_chain(["ann"])
   _ = ledger.disclose("ann", "acme", date_of(0), on_day(5))
   (right, wrong) = each((`"acme","opened"`, `"acm","opened"`), ("01-02T00", "01-01T00"))
   expect json.try_decode<Ledger>(json.encode(ledger).replace(right, wrong)) is none
 }
 
-// Ann holds Globex's packet from `opened` to `closed`. Her disclosure covers days 200 to 291.
-fn clashes_with_claim(opened: Moment, closed: Moment?) -> Bool {
-  var ledger = firm(["ann", "bob", "cat"])
-  ledger.claim_packet("ann", "globex-1", opened)
-  if closed is some(then) { ledger.close_claim("ann", "globex-1", :finished, then) }
-  disclosure = ledger.disclose("ann", "acme", date_of(200), on_day(5000))
-  clashes.of_disclosure(ledger, disclosure) == [ledger.history[0]]
-}
-
-test "a clash needs each to begin before the other's bar ends, however long ago" {
-  expect not clashes_with_claim(on_day(0), on_day(110))
-  expect clashes_with_claim(on_day(0), on_day(110) + 1us)
-  expect clashes_with_claim(on_day(0), none)
-  expect clashes_with_claim(on_day(291) - 1us, each(none, on_day(300)))
-  expect not clashes_with_claim(on_day(291), each(none, on_day(300)))
-}
-
-test "only her own claims and disclosures on rivals clash" {
-  var ledger = firm(["ann", "bob", "cat"])
-  now = on_day(100)
-  ledger.claim_packet("ann", "acme-1", now)
-  ledger.claim_packet("ann", "initech-1", now)
-  ledger.claim_packet("bob", "globex-1", now)
-  _ = ledger.disclose("ann", "globex", date_of(9), now)
-  rival = ledger.disclose("ann", "globex", date_of(10), now)
-  disclosure = ledger.disclose("ann", "acme", none, now)
-  expect clashes.of_disclosure(ledger, disclosure) == [rival]
-}
-
 test "ending her access starts its period, but not before the disclosure began" {
-  var ledger = firm(["ann", "bob", "cat"])
+  var ledger = rival_chain(["ann", "bob", "cat"])
   _ = ledger.disclose("ann", "acme", none, on_day(500))
   (ended, until) = each((on_day(510), on_day(600)), (on_day(0), on_day(590)))
   ledger.end_access("ann", "acme", ended)
@@ -352,7 +302,7 @@ test "ending her access starts its period, but not before the disclosure began" 
 }
 
 test "only her own ongoing disclosure on that company can be ended, and only once" {
-  var ledger = firm(["ann", "bob", "cat"])
+  var ledger = rival_chain(["ann", "bob", "cat"])
   now = on_day(0)
   ledger.claim_packet("ann", "acme-1", now)
   _ = ledger.disclose("ann", "acme", date_of(0), now)
@@ -370,7 +320,7 @@ test "only her own ongoing disclosure on that company can be ended, and only onc
 }
 
 test "access that begins again is a new disclosure, and leaves the old one's dates" {
-  var ledger = firm(["ann"])
+  var ledger = rival_chain(["ann"])
   _ = ledger.disclose("ann", "acme", none, on_day(0))
   ledger.end_access("ann", "acme", on_day(1))
   _ = ledger.disclose("ann", "acme", none, on_day(2))
@@ -380,7 +330,7 @@ test "access that begins again is a new disclosure, and leaves the old one's dat
 }
 
 test "a refiled packet keeps its place, and goes by its new company's rivals" {
-  var ledger = firm(["ann", "bob"])
+  var ledger = rival_chain(["ann", "bob"])
   now = on_day(0)
   ledger.claim_packet("ann", "initech-1", now)
   ledger.refile("acme-1", "globex")
@@ -394,7 +344,7 @@ test "a refiled packet keeps its place, and goes by its new company's rivals" {
 }
 
 test "only a waiting packet is refiled, and only under a known company" {
-  var ledger = firm(["ann", "bob", "cat"])
+  var ledger = rival_chain(["ann", "bob", "cat"])
   now = on_day(0)
   ledger.claim_packet("ann", "acme-1", now)
   match each("held", "finished", "withdrawn") {
@@ -417,7 +367,7 @@ test "only a waiting packet is refiled, and only under a known company" {
 
 // Ann held "deal" from day 0 to day 10, while it was filed under Hooli, whose rival is Wonka.
 fn firm_with_returned_deal() -> Ledger {
-  var ledger = firm(["ann", "bob", "cat"])
+  var ledger = rival_chain(["ann", "bob", "cat"])
   ledger.add_company("hooli")
   ledger.add_company("wonka")
   ledger.declare_rivals("hooli", "wonka")

@@ -1,19 +1,52 @@
 import random
+import ./firms { firm }
 
 const now = Moment.epoch()
 
-// A packet's company is the part of its name before the dash.
-fn firm(analysts: [Name], packets: [Name], rivalries: [(Name, Name)]) -> Ledger {
-  var ledger = Ledger.new(24h)
-  for analyst in analysts { ledger.enroll(analyst, none) }
-  for packet in packets {
-    company: Name = packet.cut('-').0
-    if not ledger.has_company(company) { ledger.add_company(company) }
-    ledger.add_packet(packet, company)
+// Its analysts are a0, a1 and so on, and its companies c0, c1 and so on.
+fn numbered_firm(staff_size: Int, size: Int) -> Ledger {
+  var ledger = firm(List.filled_by(staff_size, analyst => "a{analyst}"), [], [])
+  for company in 0..size { ledger.add_company("c{company}") }
+  ledger
+}
+
+fn draw_rivalries(edit ledger: Ledger, edit rng: random.Rng, one_in: Int) {
+  for company in 0..ledger.rivals.size {
+    for other in 0..company {
+      if rng.below(one_in) == 0 { ledger.declare_rivals("c{company}", "c{other}") }
+    }
+  }
+}
+
+// Four to seven companies, a third of whose pairs are rivals, and too few analysts for comfort.
+fn draw_firm(edit rng: random.Rng) -> Ledger {
+  (staff_size, size) = (rng.between(2, 3), rng.between(4, 7))
+  var ledger = numbered_firm(staff_size, size)
+  draw_rivalries(edit ledger, edit rng, one_in: 3)
+  for packet in 0..2 * size { ledger.add_packet("p{packet}", "c{rng.below(size)}") }
+  ledger
+}
+
+// Half of the packets are claimed before any rivalry is known, so many holders end up barred.
+fn draw_firm_with_conflicts(edit rng: random.Rng) -> Ledger {
+  (staff_size, size) = (rng.between(2, 4), rng.between(3, 6))
+  var ledger = numbered_firm(staff_size, size)
+  for packet in 0..rng.between(2, 8) {
+    ledger.add_packet("p{packet}", "c{rng.below(size)}")
+    if rng.below(2) == 0 { ledger.claim_packet("a{rng.below(2)}", "p{packet}", now) }
   }
 
-  for (first, second) in rivalries { ledger.declare_rivals(first, second) }
+  draw_rivalries(edit ledger, edit rng, one_in: 2)
   ledger
+}
+
+// Tries the claim on a copy. It's harmless if it's granted, and `status` would list no new packet
+// as left without anyone.
+fn is_harmless_on_trial(ledger: Ledger, analyst: Name, packet: Name) -> Bool {
+  var after = copy ledger
+  after.claim_packet(analyst, packet, now) catch _ { return false }
+  listed = Staffing(ledger, now).gaps()
+  Staffing(after, now).gaps().all((name, _) => listed.has(name))
 }
 
 test "an analyst gets the company that she's tied to, until the tie ends" {
@@ -123,31 +156,6 @@ test "the choice doesn't leave two rivals stuck with one reviewer, if another pa
   expect ledger.history.map(entry => entry.packet) == ["acme-1", "initech-1", "hooli-1", "globex-1"]
 }
 
-// Four to seven companies, a third of whose pairs are rivals, and too few analysts for comfort.
-fn draw_firm(edit rng: random.Rng) -> Ledger {
-  var ledger = Ledger.new(24h)
-  for analyst in 0..rng.between(2, 3) { ledger.enroll("a{analyst}", none) }
-  size = rng.between(4, 7)
-  for company in 0..size {
-    ledger.add_company("c{company}")
-    for other in 0..company {
-      if rng.below(3) == 0 { ledger.declare_rivals("c{company}", "c{other}") }
-    }
-  }
-
-  for packet in 0..2 * size { ledger.add_packet("p{packet}", "c{rng.below(size)}") }
-  ledger
-}
-
-// Tries the claim on a copy. It's harmless if it's granted, and `status` would list no new packet
-// as left without anyone.
-fn is_harmless_on_trial(ledger: Ledger, analyst: Name, packet: Name) -> Bool {
-  var after = copy ledger
-  after.claim_packet(analyst, packet, now) catch _ { return false }
-  listed = Staffing(ledger, now).gaps()
-  Staffing(after, now).gaps().all((name, _) => listed.has(name))
-}
-
 test "the choice leaves no more work without anyone, unless every claim would" (seed: u64) {
   var rng = random.new(seed), ledger = draw_firm(edit rng)
   for _ in 0..20 {
@@ -160,26 +168,6 @@ test "the choice leaves no more work without anyone, unless every claim would" (
       == ledger.packets.any((packet, _) => is_harmless_on_trial(ledger, analyst, packet))
     ledger.claim_packet(analyst, chosen, now) catch :last_reviewer(_, _) {}
   }
-}
-
-// Half of the packets are claimed before any rivalry is known, so many holders end up barred.
-fn draw_firm_with_conflicts(edit rng: random.Rng) -> Ledger {
-  var ledger = Ledger.new(24h)
-  (staff_size, size) = (rng.between(2, 4), rng.between(3, 6))
-  for analyst in 0..staff_size { ledger.enroll("a{analyst}", none) }
-  for company in 0..size { ledger.add_company("c{company}") }
-  for packet in 0..rng.between(2, 8) {
-    ledger.add_packet("p{packet}", "c{rng.below(size)}")
-    if rng.below(2) == 0 { ledger.claim_packet("a{rng.below(2)}", "p{packet}", now) }
-  }
-
-  for company in 0..size {
-    for other in 0..company {
-      if rng.below(2) == 0 { ledger.declare_rivals("c{company}", "c{other}") }
-    }
-  }
-
-  ledger
 }
 
 test "returning the packets that their holders can't finish uncovers no gap in them" (seed: u64) {
