@@ -1,35 +1,13 @@
 #!/usr/bin/env python3
 # Changes what the built program, $PROGRAM, is working on while it runs, in an empty folder.
-import glob, os, shutil, signal, subprocess
+import contextlib, glob, os, shutil, signal, subprocess
+from support import LEDGER, finish, new_desk, run, service, start
 
-PROGRAM = os.environ["PROGRAM"]
 SCAN_BYTES = 256 << 20
-os.environ["REVIEW_DESK"] = "desk"
-
-
-def start(command):
-    return subprocess.Popen(
-        [PROGRAM, *command.split()], stdout=subprocess.PIPE, stderr=subprocess.PIPE, text=True
-    )
-
-
-def finish(process, code):
-    out, err = process.communicate(timeout=60)
-    assert process.returncode == code, (process.args, process.returncode, err)
-    return out + err
-
-
-def run(command, code=0):
-    return finish(start(command), code)
 
 
 def shell(command):
     subprocess.run(command, shell=True, check=True)
-
-
-def new_desk():
-    for command in ["init --period 90d", "add-company acme", f"enroll ann --uid {os.geteuid()}"]:
-        run(command)
 
 
 def bytes_copied():
@@ -42,9 +20,8 @@ def bytes_copied():
 # Starts afresh, and returns an `add-packet` that's stopped in the middle of in/a-scan.
 def stopped_copy():
     for _ in range(20):
-        for folder in ["desk", "in"]:
-            shutil.rmtree(folder, ignore_errors=True)
-        new_desk()
+        shutil.rmtree("in", ignore_errors=True)
+        new_desk(["acme"])
         shell(f"mkdir -p in/notes; truncate -s {SCAN_BYTES} in/a-scan")
         shell("echo x > in/notes/prices; echo x > in/terms")
         process = start("add-packet acme-1 acme in")
@@ -60,14 +37,16 @@ def stopped_copy():
     raise AssertionError("the copy was always too quick to stop")
 
 
-# Returns what `add-packet` prints as it fails, once `meddle` has run during its copy.
-def failed_copy(meddle):
+# Runs the block during the copy. Then `add-packet` has to fail, and to print these words.
+@contextlib.contextmanager
+def failing_copy(words):
     process = stopped_copy()
     try:
-        meddle()
+        yield
     finally:
         process.send_signal(signal.SIGCONT)
-    return finish(process, code=3)
+    printed = finish(process, code=3)
+    assert words in printed, printed
 
 
 # A packet whose folder changes isn't queued, and its name stays free.
@@ -78,7 +57,9 @@ for change in [
     "mv in/terms in/draft; mv in/draft in/terms",
     "mv in moved; cp -R --sparse=always moved in",
 ]:
-    assert "the folder in changed" in failed_copy(lambda: shell(change)), change
+    print(change)
+    with failing_copy("the folder in changed"):
+        shell(change)
     assert "Packets: none" in run("status") and os.listdir("desk/private/papers") == []
     os.remove("in/a-scan")
     run("add-packet acme-1 acme in")
@@ -89,37 +70,32 @@ def files_in(folder):
     return {path: (os.stat(path).st_ino, os.stat(path).st_mtime_ns) for path in paths}
 
 
-# Moves the desk to `old` and makes a new one, whose files it notes in `untouched`.
+# Moves the desk to `old` and makes a new one, whose files it returns.
 def replace_desk():
-    global untouched
     shutil.rmtree("old", ignore_errors=True)
     os.rename("desk", "old")
-    new_desk()
+    new_desk(["acme"])
     shell("mkdir -p small; echo x > small/terms")
     run("add-packet new-1 acme small")
-    untouched = files_in("desk")
+    return files_in("desk")
 
 
 # A packet isn't queued in a desk that took the place of the one that has its papers.
-assert "moved or replaced" in failed_copy(replace_desk)
+with failing_copy("moved or replaced"):
+    untouched = replace_desk()
 assert files_in("desk") == untouched and "Packets: none" in run("--desk old status")
 
 # Nor does the service answer from such a desk. It carries on once its own is back.
-service = start("serve")
-try:
-    assert "serving analysts" in service.stderr.readline()
-    shutil.copy("desk/private/ledger.json", "backup")
+with service() as process:
+    shutil.copy(LEDGER, "backup")
     run("claim --into first")
-    replace_desk()
+    untouched = replace_desk()
     for command in ["history", "claim --into second"]:
         assert "its log says why" in run(f"--desk old {command}", code=3)
-        assert "moved or replaced" in service.stderr.readline()
+        assert "moved or replaced" in process.stderr.readline()
     assert files_in("desk") == untouched
 
     shell("mv desk new; mv old desk")
     assert "new-1" in run("history")
-    os.rename("backup", "desk/private/ledger.json")
+    os.rename("backup", LEDGER)
     assert run("history") == "Claims by ann: none\n"
-finally:
-    service.kill()
-    service.wait()

@@ -1,33 +1,7 @@
 #!/usr/bin/env python3
 # Tries the built program, $PROGRAM, with real processes, locks and sockets, in an empty folder.
-import contextlib, filecmp, os, shutil, socket, stat, subprocess
-
-PROGRAM = os.environ["PROGRAM"]
-os.environ["REVIEW_DESK"] = "desk"
-
-
-def start(command):
-    return subprocess.Popen(
-        [PROGRAM, *command.split()], stdout=subprocess.PIPE, stderr=subprocess.PIPE, text=True
-    )
-
-
-def run(command, code=0):
-    process = start(command)
-    out, err = process.communicate(timeout=60)
-    assert process.returncode == code, (command, process.returncode, err)
-    return out + err
-
-
-@contextlib.contextmanager
-def service():
-    process = start("serve")
-    try:
-        assert "serving analysts" in process.stderr.readline()
-        yield process
-    finally:
-        process.kill()
-        process.wait()
+import filecmp, os, socket, stat
+from support import new_desk, run, service, start
 
 
 def send(request):
@@ -38,16 +12,12 @@ def send(request):
     return connection
 
 
-def new_desk(companies):
-    shutil.rmtree("desk", ignore_errors=True)
-    run("init --period 90d")
-    run(f"enroll me --uid {os.geteuid()}")
+# Each of the rivals has a packet, and a spare analyst keeps Ann from being anyone's last reviewer.
+def desk_with_packets(companies):
+    new_desk(companies)
     run("enroll spare")
-    for at, company in enumerate(companies):
-        run(f"add-company {company}")
+    for company in companies:
         run(f"add-packet {company}-1 {company} papers")
-        for other in companies[:at]:
-            run(f"rivals {company} {other}")
 
 
 def mode(path):
@@ -62,11 +32,11 @@ with open(f"papers/{SCAN}", "wb") as file:
 
 # Of eight terminals that claim eight rivals at once, one wins. Half of them use the socket.
 companies = [f"firm{n}" for n in range(8)]
-new_desk(companies)
+desk_with_packets(companies)
 with service():
     assert mode("desk/socket") == 0o666
     claims = [
-        start(f"claim {company}-1 --into {company} {'--for me' if at % 2 else ''}")
+        start(f"claim {company}-1 --into {company} {'--for ann' if at % 2 else ''}")
         for at, company in enumerate(companies)
     ]
     assert sorted(claim.wait(60) for claim in claims) == [0] + [1] * 7
@@ -76,14 +46,14 @@ with service():
 
 # A claim that races a disclosure on a rival is refused, or else is in the disclosure's report.
 for attempt in range(10):
-    new_desk(["acme", "globex"])
+    desk_with_packets(["acme", "globex"])
     with service():
         claim = start(f"claim globex-1 --into raced{attempt}")
-        is_clash = "Clashes:\n  globex-1" in run("disclose me acme --ongoing")
+        is_clash = "Clashes:\n  globex-1" in run("disclose ann acme --ongoing")
         assert claim.wait(60) == (0 if is_clash else 1)
         assert os.path.exists(f"raced{attempt}") == is_clash
 
-new_desk(["acme", "globex"])
+desk_with_packets(["acme", "globex"])
 with service():
     run("serve", code=3)  # A second service doesn't take over the socket.
 

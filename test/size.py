@@ -1,19 +1,27 @@
 #!/usr/bin/env python3
 # Runs each command of the built program, $PROGRAM, on a desk with years of work in it.
-import datetime, filecmp, json, os, subprocess, time
+import datetime, filecmp, json, os, time
+import support
 
 COMPANIES, ANALYSTS, CLAIMS, WAITING, SECTOR = 2_000, 500, 100_000, 5_000, 20
 DISCLOSURES = 100_000
-os.environ["REVIEW_DESK"] = "desk"
 
 
 def run(command):
     began = time.monotonic()
-    done = subprocess.run(
-        [os.environ["PROGRAM"], *command.split()], check=True, stdout=subprocess.PIPE, text=True
-    )
+    printed = support.run(command)
     print(f"{time.monotonic() - began:5.2f} s  {command}")
-    return done.stdout
+    return printed
+
+
+def load_ledger():
+    with open(support.LEDGER) as file:
+        return json.load(file)
+
+
+def save_ledger(ledger):
+    with open(support.LEDGER, "w") as file:
+        json.dump(ledger, file)
 
 
 def rivals_of(company):
@@ -44,8 +52,7 @@ ledger = {
 }
 
 run("init --period 90d")
-with open("desk/private/ledger.json", "w") as file:
-    json.dump(ledger, file)
+save_ledger(ledger)
 
 deep = "papers" + "/d" * 200
 os.makedirs(deep)
@@ -75,8 +82,7 @@ assert len(run("history --for a0").splitlines()) == 201
 assert len(run("status").splitlines()) > CLAIMS + WAITING
 
 # Then each analyst turns out to have seen a rival of one of her companies, on 200 days long ago.
-with open("desk/private/ledger.json") as file:
-    ledger = json.load(file)
+ledger = load_ledger()
 for n in range(DISCLOSURES):
     day = datetime.date(2000, 1, 1) + datetime.timedelta(n // ANALYSTS)
     ledger["history"].append({
@@ -86,8 +92,7 @@ for n in range(DISCLOSURES):
         "closed": f"{day + datetime.timedelta(1)}T00:00:00Z",
         "last_seen": f"{day}",
     })
-with open("desk/private/ledger.json", "w") as file:
-    json.dump(ledger, file)
+save_ledger(ledger)
 
 # It clashes with the same day, and with the 90 on each side.
 assert run("disclose a0 c2 --last-seen 2000-04-01").count("(outside)") == 181
@@ -98,8 +103,7 @@ assert run("rivals c2 c3").count("(outside)") == 1
 assert len(run("history --for a0").splitlines()) == 1 + 200 + 200 + 2
 
 # Last, a packet that has been returned 100,000 times turns out to be another company's.
-with open("desk/private/ledger.json") as file:
-    ledger = json.load(file)
+ledger = load_ledger()
 returned = f"p{CLAIMS + 1}"
 for n in range(CLAIMS):
     then = datetime.datetime(2001, 1, 1) + datetime.timedelta(minutes=n)
@@ -110,8 +114,7 @@ for n in range(CLAIMS):
         "opened": f"{then.isoformat()}Z",
         "closed": f"{then.isoformat()}Z",
     })
-with open("desk/private/ledger.json", "w") as file:
-    json.dump(ledger, file)
+save_ledger(ledger)
 
 run(f"refile {returned} newcomer")
 assert run("history --for a0").count("newcomer") == CLAIMS // ANALYSTS
