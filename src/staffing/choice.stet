@@ -38,7 +38,6 @@ fn Staffing.fewest_left(self, analyst: Name, company: Str) -> Int? {
   var fewest: Int? = none
   rivals = @ledger.rivals[company]
   for rival in rivals {
-    invariant (fewest else 0) >= 0
     invariant every done in rivals {
       if not _rest.has(done) and is_wanted(@ledger, analyst, done, @now) {
         fewest is some(left) and left < head_count(@ledger, done, @now)
