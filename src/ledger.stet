@@ -76,7 +76,7 @@ pub type Ledger {
   claim every method { follows_the_rules(old self, self) }
   claim every method except [refile] { keeps_companies(old self, self) }
 
-spec fn is_company(rivals: Map<Name, Set<Name>>, name: Str) -> Bool { rivals.has(name) }
+spec fn is_company(rivals: Map<Name, Set<Name>>, name: Name) -> Bool { rivals.has(name) }
 
 pub spec fn has_account(ledger: Ledger, name: Str, uid: Int) -> Bool {
   ledger.analysts.get(name) is some(analyst) and analyst.uid is some(own) and own == uid

@@ -99,8 +99,9 @@ fn Staffing.loses_last_taker(self, tie: Tie, company: Str, queue: Queue) -> Bool
 fn Staffing.gains_a_gap(self, tie: Tie, company: Name) -> Bool {
   claim result == gains_a_gap(@ledger, tie, company, @now)
 
-  (@pools[company].has_waiting and @loses_last_taker(tie, company, :as_it_is))
-    or (@pools[company].has_barred_holder and @loses_last_taker(tie, company, :once_returned))
+  pool = @pools[company]
+  (pool.has_waiting and @loses_last_taker(tie, company, :as_it_is))
+    or (pool.has_barred_holder and @loses_last_taker(tie, company, :once_returned))
 }
 
 // A tie can only affect the rivals, who lose a reviewer, and their own rivals, whose reviewers may
