@@ -299,6 +299,13 @@ fn save(desk: Desk, ledger: Ledger) {
     }
   }
 
+  // The ledger and the mark are all that it writes.
+  claim never uses files except [files.read, io.Folder.open_to_write, io.Folder.save]
+  claim before io.Folder.save(folder, name) { is_place_of(desk, :ledger, folder, name) }
+  claim before io.Folder.open_to_write(folder, name) {
+    identical(folder, desk.top) and name == mark_name
+  }
+
   // This syncs a mark that's already there too, since whoever made it may have been killed first.
   _ = desk.top.open_to_write(mark_name, mode: 0o600)
   place = locate(desk, :ledger)
